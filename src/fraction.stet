@@ -1,0 +1,94 @@
+// Exact fractions of any size, so that no measurement is rounded and no sum overflows.
+import big { Integer, Nat }
+import system
+
+// Arithmetic doesn't reduce its results, since only a number that's printed needs that. So use
+// `compare` to tell whether two fractions are equal.
+pub type Fraction { numerator: Integer, denominator: Integer }
+  claim @denominator.value() > 0
+
+// Reads a whole number, a decimal or a ratio with an optional sign, such as 40, -2.5 or 130/3.
+pub fn parse(text: Str) -> Fraction? {
+  if text.strip_prefix("-") is some(rest) { return (try parse_unsigned(rest)).negated() }
+  parse_unsigned(text.trim_prefix("+"))
+}
+
+fn parse_unsigned(text: Str) -> Fraction? {
+  if text.cut('/') is (above, some(below)) {
+    denominator = try parse_digits(below)
+    if denominator.is_zero() { return none }
+    return Fraction { numerator: try parse_digits(above), denominator }
+  }
+
+  (whole, after_point) = text.cut('.')
+  places = after_point else ""
+  Fraction {
+    numerator: try parse_digits(whole + places),
+    denominator: Integer.from_int(10).pow(places.size),
+  }
+}
+
+fn parse_digits(text: Str) -> Integer? {
+  (try Nat.parse_decimal(text, system.no_limit)).to_integer()
+}
+
+fn Fraction.negated(self) -> Fraction {
+  Fraction { numerator: @numerator.neg(), denominator: @denominator }
+}
+
+pub type Order = less | equal | greater
+
+pub fn Fraction.compare(self, other: Fraction) -> Order {
+  sign = @numerator.mul(other.denominator).compare(other.numerator.mul(@denominator))
+  if sign < 0 { :less } else if sign == 0 { :equal } else { :greater }
+}
+
+pub fn Fraction.plus(self, other: Fraction) -> Fraction {
+  Fraction {
+    numerator: @numerator.mul(other.denominator).add(other.numerator.mul(@denominator)),
+    denominator: @denominator.mul(other.denominator),
+  }
+}
+
+pub fn Fraction.minus(self, other: Fraction) -> Fraction { @plus(other.negated()) }
+
+pub fn Fraction.times(self, other: Fraction) -> Fraction {
+  Fraction {
+    numerator: @numerator.mul(other.numerator),
+    denominator: @denominator.mul(other.denominator),
+  }
+}
+
+pub fn Fraction.divided_by(self, divisor: Fraction) -> Fraction {
+  proved require divisor.numerator.value() != 0
+
+  numerator = @numerator.mul(divisor.denominator)
+  denominator = @denominator.mul(divisor.numerator)
+  if denominator.negative {
+    Fraction { numerator: numerator.neg(), denominator: denominator.neg() }
+  } else {
+    Fraction { numerator, denominator }
+  }
+}
+
+fn Fraction.in_lowest_terms(self) -> Fraction {
+  common = @numerator.magnitude.gcd(@denominator.magnitude).to_integer()
+  Fraction {
+    numerator: divide_evenly(@numerator, common),
+    denominator: divide_evenly(@denominator, common),
+  }
+}
+
+fn divide_evenly(number: Integer, factor: Integer) -> Integer {
+  division = number.div_rem_floor(factor) else panic("a common factor isn't zero")
+  if not division.remainder.is_zero() { panic("a common factor leaves no remainder") }
+  division.quotient
+}
+
+// Writes the fraction in lowest terms, as in 130/3, or as a whole number if it is one.
+pub Fraction is Shown {
+  fn text(self) -> Text {
+    Fraction { numerator, denominator } = @in_lowest_terms()
+    if denominator == Integer.from_int(1) { "{numerator}" } else { "{numerator}/{denominator}" }
+  }
+}

@@ -1,0 +1,51 @@
+fn number(text: Str) -> Fraction { parse(text) else panic("a test's number is valid") }
+
+test "whole numbers, decimals and ratios are read exactly, and written in lowest terms" {
+  (typed, written) = each(
+    ("40", "40"),
+    ("+007", "7"),
+    ("-0", "0"),
+    ("0.1", "1/10"),
+    ("-2.50", "-5/2"),
+    ("-.5", "-1/2"),
+    ("3.", "3"),
+    ("260/6", "130/3"),
+    ("-12/4", "-3"),
+    ("0/9", "0"),
+    ("1.00000000000000000000000000001", "100000000000000000000000000001/1" + "0".repeat(29)),
+  )
+  expect "{number(typed)}" == written
+}
+
+test "anything else isn't a number" {
+  expect parse(each("", "-", ".", "/", "1/", "/2", "1/0", "1/00", "1/-2", "1/2/3", "1.5/2")) is none
+  expect parse(each("--1", "-+1", "++1", "1.2.3", ".-5", "1,5", "1e3", "1 2", "5W", "٣")) is none
+}
+
+test "a number may have any count of digits" {
+  digits = "7".repeat(6000)
+  expect "{number(digits)}" == digits
+}
+
+test "any text is refused, or reads back the same once it's written" (text: Text) {
+  if parse(text) is some(value) { expect number("{value}").compare(value) == :equal }
+}
+
+type Denominator = Int where 1 <= it <= 1000
+
+// Writes a ratio of two Ints as a Fraction should be written.
+fn reduced(above: Int, below: Int) -> Text {
+  common = above.gcd(below) * below.sign()
+  if below == common { "{above / common}" } else { "{above / common}/{below / common}" }
+}
+
+test "arithmetic agrees with the school rules" (x: i16, b: Denominator, y: i16, d: Denominator) {
+  (a, c) = (Int(x), Int(y))
+  (left, right) = (number("{a}/{b}"), number("{c}/{d}"))
+  expect "{left.plus(right)}" == reduced(a * d + c * b, b * d)
+  expect "{left.minus(right)}" == reduced(a * d - c * b, b * d)
+  expect "{left.times(right)}" == reduced(a * c, b * d)
+  if c != 0 { expect "{left.divided_by(right)}" == reduced(a * d, b * c) }
+  expect (left.compare(right) == :less) == (a * d < c * b)
+  expect (left.compare(right) == :greater) == (a * d > c * b)
+}
