@@ -1,0 +1,72 @@
+// A fan curve: the points that were measured, and the text that they're read from.
+import ./fraction { Fraction }
+
+// `cooling` is in watts. The duty is part of the measurement, and no answer depends on it.
+pub data Point { temperature: Fraction, duty: Fraction, cooling: Fraction }
+
+// Segment i of a curve is the straight line from point i to point i + 1.
+pub type Curve { pub readonly points: List<Point> }
+  claim @points.size >= 2
+
+pub type Flaw = too_few_points | not_warmer(index: Size)
+
+pub fn Curve.new(take points: List<Point>) -> Curve {
+  if points.size < 2 { fail Flaw.too_few_points }
+  for index in 1..points.size {
+    if points[index - 1].temperature.compare(points[index].temperature) is not :less {
+      fail Flaw.not_warmer(index)
+    }
+  }
+
+  Curve { points }
+}
+
+// Why a text isn't a curve. Lines count from 1.
+pub type Rejection =
+  | too_few_points
+  | wrong_columns(line: Int)
+  | not_a_number(line: Int, word: Text)
+  | not_warmer(line: Int, previous_line: Int)
+
+pub Rejection is Shown {
+  fn text(self) -> Text {
+    match self {
+      :too_few_points => "a curve needs at least two points"
+      :wrong_columns(line) => "line {line}: expected three numbers: temperature, duty and cooling"
+      :not_a_number(line, word) => "line {line}: \"{word}\" isn't a number"
+      :not_warmer(line, previous_line) =>
+        "line {line}: the temperature must be higher than the one on line {previous_line}"
+    }
+  }
+}
+
+// Reads a point from each line. Blank lines are skipped, and # starts a comment.
+pub fn parse(text: Str) -> Curve {
+  var points = List<Point>(), line_numbers = List<Int>()
+  for index, line in text.trim_prefix("\u{feff}").lines() {
+    (content, _) = line.cut('#')
+    if content.is_blank() { continue }
+    points.push(parse_point(content, index + 1))
+    line_numbers.push(index + 1)
+  }
+
+  Curve.new(points) catch flaw {
+    fail match flaw {
+      :too_few_points => Rejection.too_few_points
+      :not_warmer(index) => Rejection.not_warmer(line_numbers[index], line_numbers[index - 1])
+    }
+  }
+}
+
+fn parse_point(content: Str, line: Int) -> Point {
+  [temperature, duty, cooling] = content.words().list() else fail Rejection.wrong_columns(line)
+  Point {
+    temperature: parse_number(temperature, line),
+    duty: parse_number(duty, line),
+    cooling: parse_number(cooling, line),
+  }
+}
+
+fn parse_number(word: Str, line: Int) -> Fraction {
+  fraction.parse(word) else fail Rejection.not_a_number(line, word)
+}

@@ -1,0 +1,43 @@
+fn columns(text: Str) -> List<Text> {
+  parse(text).points.map(point => "{point.temperature} {point.duty} {point.cooling}")
+}
+
+test "each line is a point, apart from comments and blank lines" {
+  text =
+    "\u{feff}# temperature duty cooling\r\n\r\n-5\t0  -1.5\r\n  20.25 30 100/3 # idle\n70 99 400"
+  expect columns(text) == ["-5 0 -3/2", "81/4 30 100/3", "70 99 400"]
+}
+
+test "a rejection names the lines at fault" {
+  expect parse("20 0 0\n# a note\n20.0 0 5") fails :not_warmer(3, 1)
+  expect parse("20 0 0\n30 0 5\n\n25 0 9") fails :not_warmer(4, 2)
+  expect parse("20 0 0\n30 5") fails :wrong_columns(2)
+  expect parse("20 0 0 0\n30 0 5") fails :wrong_columns(1)
+  expect parse("20 0 0\n30 50% 5") fails :not_a_number(2, "50%")
+  expect parse(each("", "# nothing", "20 0 0")) fails :too_few_points
+}
+
+test "temperatures that a float couldn't tell apart still increase" {
+  expect columns("0.33333333333333333333333333 0 0\n1/3 0 1").size == 2
+  expect parse("1/3 0 1\n0.33333333333333333333333333 0 0") fails :not_warmer(2, 1)
+}
+
+type Temperature = Int where -3 <= it <= 3
+
+test "a curve is accepted exactly when its temperatures strictly increase" (
+  temperatures: List<Temperature>,
+) {
+  lines = temperatures.map(temperature => "{temperature} 0 0")
+  is_increasing = temperatures.is_sorted() and Set.of(temperatures).size == temperatures.size
+  if is_increasing and temperatures.size >= 2 {
+    expect columns(lines.join("\n")) == lines
+  } else {
+    expect parse(lines.join("\n")) fails _
+  }
+}
+
+test "a damaged file is read or rejected without a panic" (position: u16, damage: Text) {
+  var text = "# a curve\n20 30 40.5\n35 50 200/3\n"
+  text.insert(Int(position) % text.size, damage)
+  _ = parse(text) catch _ { return }
+}
