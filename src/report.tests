@@ -1,0 +1,41 @@
+import ./curve as curves
+import ./fraction
+
+fn answer_text(curve_text: Str, typed: Str) -> Text {
+  load = fraction.parse(typed) else panic("a test's number is valid")
+  answer(curves.parse(curve_text), load).join("\n")
+}
+
+const stalling = "20 20 40\n35 40 130\n45 60 100\n50 70 160\n60.5 80 160\n70 100 300"
+
+test "one equilibrium isn't flagged, even if it's an interval" {
+  expect answer_text(stalling, "50.5") == """
+    101/2 W: 1 equilibrium
+      87/4 (~21.75): stable, cooling rises
+    """
+  expect answer_text(stalling, "160") == """
+    160 W: 1 equilibrium
+      50 to 121/2 (~60.50): not stable, cooling is flat
+    """
+}
+
+test "several equilibria are flagged, whether or not they're stable" {
+  expect answer_text(stalling, "110") == """
+    110 W: 3 equilibria, WARNING: the cabinet could hunt between them
+      95/3 (~31.67): stable, cooling rises
+      125/3 (~41.67): not stable, cooling falls
+      275/6 (~45.83): stable, cooling rises
+    """
+  expect answer_text("0 0 0\n1 0 5\n2 0 0\n3 0 5\n4 0 5", "5") == """
+    5 W: 2 equilibria, WARNING: the cabinet could hunt between them
+      1: not stable, cooling peaks
+      3 to 4: not stable, cooling is flat
+    """
+}
+
+test "a load with no equilibrium is told which side it's on" {
+  expect answer_text(stalling, "301")
+    == "301 W: no equilibrium, cooling is below the load on the whole curve"
+  expect answer_text(stalling, "-1")
+    == "-1 W: no equilibrium, cooling is above the load on the whole curve"
+}
