@@ -96,7 +96,8 @@ pub Fraction is Shown {
 // Writes the fraction to two places, as in 43.33, or returns none if it's a whole number.
 pub fn Fraction.approximation(self) -> Text? {
   if @in_lowest_terms().denominator == Integer.from_int(1) { return none }
-  hundredths = @numerator.mul_int(100).div_rounded(@denominator, :half_even) else panic("a denominator isn't zero")
+  hundredths = @numerator.mul_int(100).div_rounded(@denominator, :half_even)
+    else panic("a denominator isn't zero")
   digits = hundredths.magnitude.decimal().pad_start(3, '0')
   sign = if hundredths.negative { "-" } else { "" }
   "{sign}{digits[..digits.size - 2]}.{digits[digits.size - 2..]}"

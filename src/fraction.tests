@@ -32,7 +32,8 @@ test "any text is refused, or reads back the same once it's written" (text: Text
 }
 
 test "an approximation has two places" {
-  (typed, written) = each(("130/3", "43.33"), ("-2/3", "-0.67"), ("9.999", "10.00"), ("-1/300", "0.00"))
+  (typed, written) =
+    each(("130/3", "43.33"), ("-2/3", "-0.67"), ("9.999", "10.00"), ("-1/300", "0.00"))
   expect number(typed).approximation() == written
   expect number("12/4").approximation() is none
 }
