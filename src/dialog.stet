@@ -1,9 +1,48 @@
-// Reads the engineer's lines, and tells them what went wrong.
+// Reads the engineer's lines, and tells them what went wrong. A terminal gets a line editor with
+// history, and anything else is read as plain lines.
 import io
+import screen_io
 import system
+import terminal
+import extra/prompt
+
+const label = "load> "
+
+pub type Dialog {
+  line_editor: prompt.Input,
+  // A paste can submit several lines at once. These are the ones that haven't been read yet.
+  submitted: Deque<Text> = Deque(),
+}
+
+pub fn Dialog.new() -> Dialog { Dialog { line_editor: prompt.Input.new(label, []) } }
+
+pub fn is_interactive() -> Bool { Terminal.is_terminal(:input) }
 
 // Returns none when the input has ended.
-pub fn read_line() -> Text? { (try io.read_stdin_line(system.no_limit)).utf8_lossy() }
+pub fn Dialog.read_line(edit self) -> Text? {
+  if not is_interactive() { return read_plain_line(label) }
+  while @submitted.is_empty() {
+    typed = terminal.prompt(screen => with screen_io.ScreenIo = screen {
+      @line_editor.read()
+    }) catch terminal.NoTerminal(_) {
+      return read_plain_line(label)
+    }
+
+    match typed {
+      :text(text) => for line in text.lines() { @submitted.push_back(line) }
+      :interrupted => {}
+      :eof => return none
+    }
+  }
+
+  @submitted.pop_front()
+}
+
+// This is for a pipe, or for a terminal that can't be drawn on, which is shown the question.
+fn read_plain_line(question: Str) -> Text? {
+  if is_interactive() { _ = Stderr.write(question) }
+  (try io.read_stdin_line(system.no_limit)).utf8_lossy()
+}
 
 // Prints one line on standard error, with any control characters escaped.
 pub fn complain(message: Str) { Log.line("fan-curve: {system.unquoted_line(message)}") }

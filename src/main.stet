@@ -4,7 +4,7 @@
 import cli
 import io
 import ./curve as curves { Curve }
-import ./dialog
+import ./dialog { Dialog }
 import ./fraction
 import ./report
 
@@ -23,8 +23,8 @@ const help = """
 
 // Returns false if a line was refused.
 fn answer_lines(curve: Curve) -> Bool {
-  var all_went_well = true
-  while dialog.read_line() is some(line) {
+  var engineer = Dialog.new(), all_went_well = true
+  while engineer.read_line() is some(line) {
     match line.trim() {
       "" => {}
       "help" => Console.print(help)
@@ -52,7 +52,8 @@ fn run(file: cli.File) -> u8 {
     return 1
   }
 
-  if answer_lines(curve) { 0 } else { 1 }
+  // A typing mistake only decides the exit code if there was nobody to see it.
+  if answer_lines(curve) or dialog.is_interactive() { 0 } else { 1 }
 }
 
 fn main() -> u8 {

@@ -1,5 +1,8 @@
 // These tests run the real main on a simulated machine.
-import server/scenarios { CommandResult, run_command, start_command, write_file }
+import extra/tui
+import server/scenarios {
+  CommandResult, HostProcess, becomes_true, run_command, start_command, write_file,
+}
 
 const gentle = "20 0 0\n60 100 200\n"
 const gentle_answer = "100 W: 1 equilibrium\n  40: stable, cooling rises\n"
@@ -51,5 +54,49 @@ test "a reader that goes away ends the tool with 141" with scenarios {
     process.close_output()
     process.type_text("100\n")
     expect process.wait_for_exit(1m) == 141
+  })
+}
+
+fn screen(tool: HostProcess) -> Text {
+  var pane = tui.Pane.new(80, 24, 0)
+  _ = pane.push(tool.terminal_output().bytes)
+  pane.frame(0).text().trim_end()
+}
+
+// Types the keys, and waits for the screen to end with the text.
+fn press(tool: HostProcess, keys: Str, expected: Str) {
+  tool.type_text(keys)
+  _ = becomes_true(5s, () => screen(tool).ends_with(expected))
+  expect screen(tool).last_bytes(expected.size) == expected
+}
+
+test "a terminal has history, Ctrl-C drops a line, and Ctrl-D leaves" with scenarios {
+  with_tool(() => {
+    tool = start_command("fan.curve", has_terminal: true)
+    press(tool, "", "load>")
+    press(tool, "100\r", "load> 100\n{gentle_answer}load>")
+    press(tool, "hot\r", "see them.\nload>")
+    press(tool, "7", "load> 7")
+    press(tool, "\u{3}", "\nload>")
+    press(tool, "\u{1b}[A\u{1b}[A", "load> 100")
+    press(tool, "\r", "{gentle_answer}load>")
+    tool.type_text("\u{4}")
+    expect tool.wait_for_exit(5s) == 0
+  })
+}
+
+test "a pasted column of loads is answered line by line" with scenarios {
+  with_tool(() => {
+    tool = start_command("fan.curve", has_terminal: true)
+    press(tool, "", "load>")
+    press(tool, "\u{1b}[200~100\r200/2\u{1b}[201~\r", "{gentle_answer}{gentle_answer}load>")
+  })
+}
+
+test "a dumb terminal is read as plain lines" with scenarios {
+  with_tool(() => {
+    tool = start_command("TERM=dumb fan.curve", has_terminal: true)
+    press(tool, "", "load>")
+    press(tool, "100\r", "{gentle_answer}load>")
   })
 }
