@@ -12,6 +12,7 @@ pub type Dialog {
   line_editor: prompt.Input,
   // A paste can submit several lines at once. These are the ones that haven't been read yet.
   submitted: Deque<Text> = Deque(),
+  pub readonly has_complained: Bool = false,
 }
 
 pub fn Dialog.new() -> Dialog { Dialog { line_editor: prompt.Input.new(label, []) } }
@@ -38,6 +39,28 @@ pub fn Dialog.read_line(edit self) -> Text? {
   @submitted.pop_front()
 }
 
+// Asks until the answer is yes or no. Ctrl-C and the end of the input count as no.
+pub fn Dialog.confirm(edit self, question: Str) -> Bool {
+  if not is_interactive() { return @confirm_plainly(question) }
+  terminal.prompt(screen => with screen_io.ScreenIo = screen {
+    prompt.confirm(question, none) catch screen_io.Interrupted(_) { false }
+  }) catch terminal.NoTerminal(_) {
+    @confirm_plainly(question)
+  }
+}
+
+fn Dialog.confirm_plainly(edit self, question: Str) -> Bool {
+  while read_plain_line("{question} [y/n] ") is some(line) {
+    match line.trim().lower_ascii() {
+      "y" | "yes" => return true
+      "n" | "no" => return false
+      else => @complain("expected y or n in answer to: {question}")
+    }
+  }
+
+  false
+}
+
 // This is for a pipe, or for a terminal that can't be drawn on, which is shown the question.
 fn read_plain_line(question: Str) -> Text? {
   if is_interactive() { _ = Stderr.write(question) }
@@ -45,4 +68,7 @@ fn read_plain_line(question: Str) -> Text? {
 }
 
 // Prints one line on standard error, with any control characters escaped.
-pub fn complain(message: Str) { Log.line("fan-curve: {system.unquoted_line(message)}") }
+pub fn Dialog.complain(edit self, message: Str) {
+  Log.line("fan-curve: {system.unquoted_line(message)}")
+  @has_complained = true
+}

@@ -3,10 +3,11 @@
 // Reads a fan curve, and then answers the heat loads that are typed one per line.
 import cli
 import io
-import ./curve as curves { Curve }
+import ./curve { Curve }
 import ./dialog { Dialog }
 import ./fraction
 import ./report
+import ./workbench { Workbench }
 
 // Finds every steady temperature of a fan curve, for heat loads typed one per line.
 data Options {
@@ -17,46 +18,42 @@ Options is cli.Cli { curve as "CURVE" }
 
 const help = """
   Type a heat load in watts, such as 110, 97.5 or 220/3, or one of these:
+    edit  open the curve in your editor
     help  show this text
     quit  leave, as Ctrl-D does
   """
 
-// Returns false if a line was refused.
-fn answer_lines(curve: Curve) -> Bool {
-  var engineer = Dialog.new(), all_went_well = true
+fn answer_lines(edit bench: Workbench, edit engineer: Dialog) {
   while engineer.read_line() is some(line) {
     match line.trim() {
       "" => {}
+      "edit" => bench.edit_curve(edit engineer)
       "help" => Console.print(help)
       "quit" => break
-      else => if not answer_load(curve, line.trim()) { all_went_well = false }
+      else => answer_load(bench.in_use.curve, line.trim(), edit engineer)
     }
   }
-
-  all_went_well
 }
 
-fn answer_load(curve: Curve, typed: Str) -> Bool {
+fn answer_load(curve: Curve, typed: Str, edit engineer: Dialog) {
   load = fraction.parse(typed) else {
-    dialog.complain("\"{typed}\" isn't a heat load or a command. Type help to see them.")
-    return false
+    engineer.complain("\"{typed}\" isn't a heat load or a command. Type help to see them.")
+    return
   }
 
   for line in report.answer(curve, load) { Console.print(line) }
-  true
 }
 
-fn run(file: cli.File) -> u8 {
-  curve = curves.parse(io.read_text(file.path())) catch curves.Rejection(why) {
-    dialog.complain("the curve is rejected: {why}")
-    return 1
-  }
+fn run(path: Path) -> u8 {
+  var engineer = Dialog.new()
+  var bench = Workbench.open(path, edit engineer) else return 1
+  answer_lines(edit bench, edit engineer)
 
-  // A typing mistake only decides the exit code if there was nobody to see it.
-  if answer_lines(curve) or dialog.is_interactive() { 0 } else { 1 }
+  // A mistake only decides the exit code if there was nobody to see it.
+  if engineer.has_complained and not dialog.is_interactive() { 1 } else { 0 }
 }
 
 fn main() -> u8 {
   options = cli.read<Options>("fan-curve") catch e { return cli.report(e) }
-  run(options.curve) catch e { io.report(2, "fan-curve: {e}") }
+  run(options.curve.path()) catch e { io.report(2, "fan-curve: {e}") }
 }

@@ -1,14 +1,46 @@
 // These tests run the real main on a simulated machine.
+import io
+import system
 import extra/tui
 import server/scenarios {
-  CommandResult, HostProcess, becomes_true, run_command, start_command, write_file,
+  CommandResult, HostProcess, becomes_true, read_file, run_command, start_command, write_file,
 }
 
 const gentle = "20 0 0\n60 100 200\n"
 const gentle_answer = "100 W: 1 equilibrium\n  40: stable, cooling rises\n"
 
+const steep = "# Tuned.\n20 0 0\n60 100 400\n"
+const steep_answer = "100 W: 1 equilibrium\n  30: stable, cooling rises\n"
+
+const unordered = "20 0 0\n20 100 200\n"
+const rejection = "fan-curve: the curve is rejected: line 2: the temperature must be higher than the one on line 1\n"
+
+const replaced = "The edited curve is in use.\n"
+const kept = "The previous curve stays in use.\n"
+
+// The fake editor copies what it's shown to the file `shown`, and writes what's in `typed`, if
+// there's such a file. It exits with 1 if there's a file `abort`.
+fn fake_editor(_program: Str) -> u8 {
+  {
+    draft = system.any_path(Env.get("APP_FILE") else panic("std names the draft in APP_FILE"))
+    io.copy_file(draft, "shown")
+    if io.exists("typed") { io.copy_file("typed", draft) }
+    io.remove("typed")
+    u8(if io.exists("abort") { 1 } else { 0 })
+  } catch e {
+    panic("the fake editor failed: {e}")
+  }
+}
+
 fn with_tool(scene: fn()) {
-  scenarios.run(main, autostart: false, files: [("fan.curve", gentle)], scene)
+  scenarios.run(
+    main,
+    autostart: false,
+    settings: ["EDITOR=fake"],
+    files: [("fan.curve", gentle)],
+    other_programs: fake_editor,
+    scene,
+  )
 }
 
 test "each line of a pipe is answered, until quit" with scenarios {
@@ -33,11 +65,9 @@ test "a bad line is reported safely, and the next is still answered" with scenar
 
 test "no load is answered without a valid curve" with scenarios {
   with_tool(() => {
-    write_file("bad.curve", "20 0 0\n20 100 200\n")
-    expect run_command("bad.curve", input: "100\n") == CommandResult {
-      exit_code: 1,
-      stderr: "fan-curve: the curve is rejected: line 2: the temperature must be higher than the one on line 1\n",
-    }
+    write_file("bad.curve", unordered)
+    expect run_command("bad.curve", input: "100\n")
+      == CommandResult { exit_code: 1, stderr: rejection }
 
     expect run_command("lost.curve", input: "100\n") == CommandResult {
       exit_code: 2,
@@ -98,5 +128,79 @@ test "a dumb terminal is read as plain lines" with scenarios {
     tool = start_command("TERM=dumb fan.curve", has_terminal: true)
     press(tool, "", "load>")
     press(tool, "100\r", "{gentle_answer}load>")
+  })
+}
+
+test "an edit is used once it's confirmed, and the next edit starts from it" with scenarios {
+  with_tool(() => {
+    write_file("typed", steep)
+    expect run_command("fan.curve", input: "100\nedit\nYes\n100\nedit\n")
+      == CommandResult { stdout: gentle_answer + replaced + steep_answer + kept }
+    expect read_file("shown") == steep
+  })
+}
+
+test "an edit that isn't confirmed is dropped" with scenarios {
+  with_tool(() => {
+    write_file("typed", steep)
+    expect run_command("fan.curve", input: "edit\nn\n100\nedit\n")
+      == CommandResult { stdout: kept + gentle_answer + kept }
+    expect read_file("shown") == gentle
+
+    write_file("typed", steep)
+    expect run_command("fan.curve", input: "edit\n100\n") == CommandResult {
+      exit_code: 1,
+      stdout: kept,
+      stderr: "fan-curve: expected y or n in answer to: Replace the curve?\n",
+    }
+  })
+}
+
+test "a rejected edit leaves the previous curve in use" with scenarios {
+  with_tool(() => {
+    write_file("typed", unordered)
+    expect run_command("fan.curve", input: "edit\n100\n")
+      == CommandResult { exit_code: 1, stdout: kept + gentle_answer, stderr: rejection }
+  })
+}
+
+test "an editor that's missing or fails leaves the previous curve in use" with scenarios {
+  with_tool(() => {
+    expect run_command("EDITOR= fan.curve", input: "edit\n100\n") == CommandResult {
+      exit_code: 1,
+      stdout: kept + gentle_answer,
+      stderr: "fan-curve: to edit the curve, set VISUAL or EDITOR to your editor\n",
+    }
+
+    write_file("abort", "")
+    expect run_command("fan.curve", input: "edit\n100\n") == CommandResult {
+      exit_code: 1,
+      stdout: kept + gentle_answer,
+      stderr: "fan-curve: the editor exited with code 1\n",
+    }
+
+    write_file("typed", steep)
+    aborted = run_command("fan.curve", input: "edit\n100\n")
+    expect aborted.stdout == kept + gentle_answer
+    expect aborted.stderr.cut_text("your changes are left in ") is (_, some(draft))
+      and read_file(draft.trim()) == steep
+  })
+}
+
+test "at a terminal, a rejected edit can be mended, and Ctrl-C declines one" with scenarios {
+  with_tool(() => {
+    tool = start_command("fan.curve", has_terminal: true)
+    press(tool, "", "load>")
+    write_file("typed", unordered)
+    press(tool, "edit\r", "Mend it in the editor? [y/n]")
+    write_file("typed", steep)
+    press(tool, "y\r", "Replace the curve? [y/n]")
+    expect read_file("shown") == unordered
+    press(tool, "y\r", "{replaced}load>")
+
+    write_file("typed", gentle)
+    press(tool, "edit\r", "Replace the curve? [y/n]")
+    press(tool, "\u{3}", "{kept}load>")
+    press(tool, "100\r", "{steep_answer}load>")
   })
 }

@@ -1,0 +1,75 @@
+// Holds the curve that's in use, and replaces it with what the engineer writes in their editor.
+import exec
+import io
+import user
+import ./curve as curves { Curve }
+import ./dialog { Dialog }
+
+// A valid curve, and the text that it was read from, with the engineer's comments and layout.
+pub data Version { text: Text, curve: Curve }
+
+pub type Workbench { pub readonly in_use: Version }
+
+// Returns none if the file isn't a valid curve.
+pub fn Workbench.open(path: Path, edit engineer: Dialog) -> Workbench? {
+  Workbench { in_use: try validate(io.read_text(path), edit engineer) }
+}
+
+pub fn Workbench.edit_curve(edit self, edit engineer: Dialog) {
+  if revise(@in_use.text, edit engineer) is some(edited)
+      and edited.text != @in_use.text
+      and engineer.confirm("Replace the curve?") {
+    @in_use = edited
+    Console.print("The edited curve is in use.")
+  } else {
+    Console.print("The previous curve stays in use.")
+  }
+}
+
+// Runs the editor until it gives a valid curve. Returns none if it fails or the engineer gives up.
+fn revise(text: Str, edit engineer: Dialog) -> Version? {
+  var draft: Text = text
+  loop {
+    draft = try run_editor(draft, edit engineer)
+    if validate(draft, edit engineer) is some(version) { return version }
+    if not wants_to_mend(edit engineer) { return none }
+  }
+}
+
+// A script isn't asked, since its next line wasn't written as an answer to this.
+fn wants_to_mend(edit engineer: Dialog) -> Bool {
+  dialog.is_interactive() and engineer.confirm("Mend it in the editor?")
+}
+
+fn validate(text: Str, edit engineer: Dialog) -> Version? {
+  curve = curves.parse(text) catch why {
+    engineer.complain("the curve is rejected: {why}")
+    return none
+  }
+
+  Version { text, curve }
+}
+
+fn run_editor(text: Str, edit engineer: Dialog) -> Text? {
+  outcome = user.any_editor(text, io.temp_folder(), ".curve") catch e {
+    engineer.complain("the curve couldn't be edited: {e}")
+    return none
+  }
+
+  engineer.complain(match outcome {
+    :saved(edited) => return edited
+    :no_editor => "to edit the curve, set VISUAL or EDITOR to your editor"
+    :failed(status) => describe_failure(status)
+    :draft_left(path, status) => "{describe_failure(status)}, and your changes are left in {path}"
+  })
+
+  none
+}
+
+fn describe_failure(status: exec.ExitStatus) -> Text {
+  if status is :exited(code) {
+    "the editor exited with code {code}"
+  } else {
+    "the editor failed: {status}"
+  }
+}
