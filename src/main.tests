@@ -3,7 +3,8 @@ import io
 import system
 import extra/tui
 import server/scenarios {
-  CommandResult, HostProcess, becomes_true, read_file, run_command, start_command, write_file,
+  CommandResult, HostProcess, becomes_true, power_loss, read_file, run_command, set_disk_fault,
+  start_command, write_file,
 }
 
 const gentle = "20 0 0\n60 100 200\n"
@@ -19,7 +20,7 @@ const replaced = "The edited curve is in use.\n"
 const kept = "The previous curve stays in use.\n"
 
 // The fake editor copies what it's shown to the file `shown`, and writes what's in `typed`, if
-// there's such a file. It exits with 1 if there's a file `abort`.
+// there's such a file. It exits with 1 if there's a file `abort`, or if the disk fails.
 fn fake_editor(_program: Str) -> u8 {
   {
     draft = system.any_path(Env.get("APP_FILE") else panic("std names the draft in APP_FILE"))
@@ -28,7 +29,7 @@ fn fake_editor(_program: Str) -> u8 {
     io.remove("typed")
     u8(if io.exists("abort") { 1 } else { 0 })
   } catch e {
-    panic("the fake editor failed: {e}")
+    io.report(1, "editor: {e}")
   }
 }
 
@@ -131,12 +132,14 @@ test "a dumb terminal is read as plain lines" with scenarios {
   })
 }
 
-test "an edit is used once it's confirmed, and the next edit starts from it" with scenarios {
+test "an edit is used and saved once it's confirmed, and the next edit starts from it"
+    with scenarios {
   with_tool(() => {
     write_file("typed", steep)
     expect run_command("fan.curve", input: "100\nedit\nYes\n100\nedit\n")
       == CommandResult { stdout: gentle_answer + replaced + steep_answer + kept }
     expect read_file("shown") == steep
+    expect read_file("fan.curve") == steep
   })
 }
 
@@ -151,8 +154,10 @@ test "an edit that isn't confirmed is dropped" with scenarios {
     expect run_command("fan.curve", input: "edit\n100\n") == CommandResult {
       exit_code: 1,
       stdout: kept,
-      stderr: "fan-curve: expected y or n in answer to: Replace the curve?\n",
+      stderr: "fan-curve: expected y or n in answer to: Replace the curve and save it?\n",
     }
+
+    expect read_file("fan.curve") == gentle
   })
 }
 
@@ -161,6 +166,7 @@ test "a rejected edit leaves the previous curve in use" with scenarios {
     write_file("typed", unordered)
     expect run_command("fan.curve", input: "edit\n100\n")
       == CommandResult { exit_code: 1, stdout: kept + gentle_answer, stderr: rejection }
+    expect read_file("fan.curve") == gentle
   })
 }
 
@@ -194,13 +200,64 @@ test "at a terminal, a rejected edit can be mended, and Ctrl-C declines one" wit
     write_file("typed", unordered)
     press(tool, "edit\r", "Mend it in the editor? [y/n]")
     write_file("typed", steep)
-    press(tool, "y\r", "Replace the curve? [y/n]")
+    press(tool, "y\r", "Replace the curve and save it? [y/n]")
     expect read_file("shown") == unordered
     press(tool, "y\r", "{replaced}load>")
 
     write_file("typed", gentle)
-    press(tool, "edit\r", "Replace the curve? [y/n]")
+    press(tool, "edit\r", "Replace the curve and save it? [y/n]")
     press(tool, "\u{3}", "{kept}load>")
     press(tool, "100\r", "{steep_answer}load>")
+  })
+}
+
+test "two engineers don't overwrite each other's curves unasked" with scenarios {
+  with_tool(() => {
+    first = start_command("fan.curve", has_terminal: true)
+    second = start_command("fan.curve", has_terminal: true)
+    (first_curve, second_curve) = (steep + "# First.\n", steep + "# Second.\n")
+    for (tool, text) in [(first, first_curve), (second, second_curve)] {
+      press(tool, "", "load>")
+      write_file("typed", text)
+      press(tool, "edit\r", "Replace the curve and save it? [y/n]")
+    }
+
+    press(first, "y\r", "{replaced}load>")
+    press(second, "y\r", "{replaced}load>")
+    expect screen(second).contains("the curve couldn't be saved")
+    expect read_file("fan.curve") == first_curve
+
+    press(second, "edit\r", "and overwrite that? [y/n]")
+    press(second, "y\r", "{replaced}load>")
+    expect read_file("fan.curve") == second_curve
+  })
+}
+
+test "a curve that can't be saved is still used, and can be saved later" with scenarios {
+  with_tool(() => {
+    tool = start_command("fan.curve", has_terminal: true)
+    press(tool, "", "load>")
+    write_file("typed", steep)
+    press(tool, "edit\r", "save it? [y/n]")
+    set_disk_fault(:full)
+    press(tool, "y\r", "{replaced}load>")
+    expect screen(tool).contains("the curve couldn't be saved")
+    press(tool, "100\r", "{steep_answer}load>")
+    expect read_file("fan.curve") == gentle
+
+    set_disk_fault(:ok)
+    press(tool, "edit\r", "save it? [y/n]")
+    press(tool, "y\r", "{replaced}load>")
+    expect read_file("fan.curve") == steep
+  })
+}
+
+test "a crash or a failing disk leaves the file with one whole curve" with scenarios {
+  with_tool(() => {
+    write_file("typed", steep)
+    outcome = simulate(() => run_command("fan.curve", input: "edit\ny\n"))
+    power_loss()
+    saved = read_file("fan.curve")
+    expect saved == steep or (saved == gentle and outcome.exit_code != 0)
   })
 }

@@ -3,27 +3,56 @@ import exec
 import io
 import user
 import ./curve as curves { Curve }
+import ./curve_file { CurveFile }
 import ./dialog { Dialog }
 
 // A valid curve, and the text that it was read from, with the engineer's comments and layout.
 pub data Version { text: Text, curve: Curve }
 
-pub type Workbench { pub readonly in_use: Version }
+pub type Workbench { file: CurveFile, pub readonly in_use: Version }
 
 // Returns none if the file isn't a valid curve.
 pub fn Workbench.open(path: Path, edit engineer: Dialog) -> Workbench? {
-  Workbench { in_use: try validate(io.read_text(path), edit engineer) }
+  file = CurveFile.read(path)
+  in_use = try validate(file.known, edit engineer)
+  Workbench { file, in_use }
 }
 
 pub fn Workbench.edit_curve(edit self, edit engineer: Dialog) {
   if revise(@in_use.text, edit engineer) is some(edited)
-      and edited.text != @in_use.text
-      and engineer.confirm("Replace the curve?") {
+      and not @is_used_and_saved(edited)
+      and offer(edited, edit @file, edit engineer) {
     @in_use = edited
     Console.print("The edited curve is in use.")
   } else {
     Console.print("The previous curve stays in use.")
   }
+}
+
+fn Workbench.is_used_and_saved(self, version: Version) -> Bool {
+  version.text == @in_use.text and version.text == @file.known
+}
+
+// Asks whether to replace the curve, and saves it if so. A curve that can't be saved is still
+// accepted, so that one from a read-only file can be tuned.
+fn offer(edited: Version, edit file: CurveFile, edit engineer: Dialog) -> Bool {
+  seen = file.look()
+  if not wants_to_replace(file.has_other_changes(seen), edit engineer) { return false }
+  file.save(seen, edited.text) catch e {
+    engineer.complain("the curve couldn't be saved, so type edit to try again: {e}")
+  }
+
+  true
+}
+
+fn wants_to_replace(has_other_changes: Bool, edit engineer: Dialog) -> Bool {
+  engineer.confirm(
+    if has_other_changes {
+      "The file was changed elsewhere. Replace the curve, and overwrite that?"
+    } else {
+      "Replace the curve and save it?"
+    }
+  )
 }
 
 // Runs the editor until it gives a valid curve. Returns none if it fails or the engineer gives up.

@@ -1,0 +1,24 @@
+// The file that the curve was read from, and that a confirmed edit is saved to.
+import file_changes { Snapshot }
+import io
+
+// `known` is what this program last read from the file or saved there.
+pub type CurveFile { path: Path, pub readonly known: Text }
+
+pub fn CurveFile.read(path: Path) -> CurveFile { CurveFile { path, known: io.read_text(path) } }
+
+// Returns what the file holds now. If it can't be read, a save will find that too and report it.
+pub fn CurveFile.look(self) -> Snapshot {
+  file_changes.snapshot(@path) catch _ { Snapshot { bytes: copy @known.bytes } }
+}
+
+// True if saving over these contents would undo a change that was made elsewhere.
+pub fn CurveFile.has_other_changes(self, seen: Snapshot) -> Bool {
+  seen.bytes is some(bytes) and bytes != @known.bytes
+}
+
+// Fails, and writes nothing, if the file has changed again since it was seen.
+pub fn CurveFile.save(edit self, seen: Snapshot, text: Str) {
+  seen.replace_if_unchanged(@path, text)
+  @known = text
+}
