@@ -1,6 +1,6 @@
 // fan-curve CURVE
 //
-// Reads a fan curve, and then answers the heat loads that are typed one per line.
+// Opens a fan curve in the editor, and then answers the heat loads that are typed one per line.
 import cli
 import io
 import ./curve { Curve }
@@ -47,6 +47,7 @@ fn answer_load(curve: Curve, typed: Str, edit engineer: Dialog) {
 fn run(path: Path) -> u8 {
   var engineer = Dialog.new()
   var bench = Workbench.open(path, edit engineer) else return 1
+  if dialog.is_interactive() { Console.print(help) }
   answer_lines(edit bench, edit engineer)
 
   // A mistake only decides the exit code if there was nobody to see it.

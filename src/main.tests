@@ -261,3 +261,35 @@ test "a crash or a failing disk leaves the file with one whole curve" with scena
     expect saved == steep or (saved == gentle and outcome.exit_code != 0)
   })
 }
+
+test "a terminal session begins in the editor, and a piped one doesn't" with scenarios {
+  with_tool(() => {
+    write_file("typed", steep)
+    expect run_command("fan.curve", input: "100\n") == CommandResult { stdout: gentle_answer }
+    expect read_file("shown") is none
+
+    tool = start_command(each("", "TERM=dumb ") + "fan.curve", has_terminal: true)
+    press(tool, "", "Replace the curve and save it? [y/n]")
+    expect read_file("shown") == gentle
+    press(tool, "y\r", "{replaced}{help}\nload>")
+    press(tool, "100\r", "{steep_answer}load>")
+  })
+}
+
+test "a file that's rejected at the start can be mended, or else the tool ends" with scenarios {
+  with_tool(() => {
+    write_file("fan.curve", unordered)
+    declined = start_command("fan.curve", has_terminal: true)
+    press(declined, "", "Mend it in the editor? [y/n]")
+    declined.type_text("n\r")
+    expect declined.wait_for_exit(5s) == 1
+
+    write_file("typed", steep)
+    tool = start_command("fan.curve", has_terminal: true)
+    press(tool, "", "Mend it in the editor? [y/n]")
+    press(tool, "y\r", "save it? [y/n]")
+    press(tool, "y\r", "load>")
+    press(tool, "100\r", "{steep_answer}load>")
+    expect read_file("shown") == unordered and read_file("fan.curve") == steep
+  })
+}

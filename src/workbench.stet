@@ -11,11 +11,22 @@ pub data Version { text: Text, curve: Curve }
 
 pub type Workbench { file: CurveFile, pub readonly in_use: Version }
 
-// Returns none if the file isn't a valid curve.
+// Reads the curve, and at a terminal opens it in the editor. Elsewhere that waits for an `edit`
+// line, since an editor would take the piped loads for keys. Returns none if no valid curve
+// results.
 pub fn Workbench.open(path: Path, edit engineer: Dialog) -> Workbench? {
   file = CurveFile.read(path)
-  in_use = try validate(file.known, edit engineer)
-  Workbench { file, in_use }
+  in_use = validate(file.known, edit engineer) else return mend(file, edit engineer)
+  var bench = Workbench { file, in_use }
+  if dialog.is_interactive() { bench.edit_curve(edit engineer) }
+  bench
+}
+
+// Starts from a file that was rejected, so there's no previous curve to fall back on.
+fn mend(take file: CurveFile, edit engineer: Dialog) -> Workbench? {
+  if not wants_to_mend(edit engineer) { return none }
+  in_use = try revise(file.known, edit engineer)
+  if offer(in_use, edit file, edit engineer) { Workbench { file, in_use } } else { none }
 }
 
 pub fn Workbench.edit_curve(edit self, edit engineer: Dialog) {
