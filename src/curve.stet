@@ -1,4 +1,5 @@
 // A fan curve: the points that were measured, and the text that they're read from.
+import ./exact
 import ./fraction { Fraction }
 
 // `cooling` is in watts. The duty is part of the measurement, and no answer depends on it.
@@ -7,14 +8,38 @@ pub data Point { temperature: Fraction, duty: Fraction, cooling: Fraction }
 // Segment i of a curve is the straight line from point i to point i + 1.
 pub type Curve { pub readonly points: List<Point> }
   claim @points.size >= 2
+  claim every j in 0..@points.size {
+    every i in 0..j { is_cooler(@points[i], @points[j]) }
+  }
+
+pub spec fn is_cooler(one: Point, other: Point) -> Bool {
+  one.temperature.value().is_below(other.temperature.value())
+}
 
 pub type Flaw = too_few_points | not_warmer(index: Size)
 
 pub fn Curve.new(take points: List<Point>) -> Curve {
+  claim succeeds
+    == (old points.size >= 2
+      and every i in 1..old points.size { is_cooler((old points)[i - 1], (old points)[i]) })
+  claim if succeeds { result.points == old points }
+
   if points.size < 2 { fail Flaw.too_few_points }
   for index in 1..points.size {
+    invariant every j in 0..index {
+      every i in 0..j { is_cooler(points[i], points[j]) }
+    }
+
     if points[index - 1].temperature.compare(points[index].temperature) is not :less {
       fail Flaw.not_warmer(index)
+    }
+
+    prove every i in 0..index { is_cooler(points[i], points[index]) } by {
+      exact.order_is_transitive(
+        points[i].temperature.value(),
+        points[index - 1].temperature.value(),
+        points[index].temperature.value(),
+      )
     }
   }
 

@@ -1,11 +1,16 @@
 // Exact fractions of any size, so that no measurement is rounded and no sum overflows.
 import big { Integer, Nat }
 import system
+import ./exact { Ratio }
 
 // Arithmetic doesn't reduce its results, since only a number that's printed needs that. So use
 // `compare` to tell whether two fractions are equal.
 pub type Fraction { numerator: Integer, denominator: Integer }
   claim @denominator.value() > 0
+
+pub spec fn Fraction.value(self) -> Ratio {
+  Ratio { above: @numerator.value(), below: @denominator.value() }
+}
 
 // Reads a whole number, a decimal or a ratio with an optional sign, such as 40, -2.5 or 130/3.
 pub fn parse(text: Str) -> Fraction? {
@@ -39,20 +44,31 @@ fn Fraction.negated(self) -> Fraction {
 pub type Order = less | equal | greater
 
 pub fn Fraction.compare(self, other: Fraction) -> Order {
+  claim (result is :less) == @value().is_below(other.value())
+  claim (result is :equal) == @value().equals(other.value())
+
   sign = @numerator.mul(other.denominator).compare(other.numerator.mul(@denominator))
   if sign < 0 { :less } else if sign == 0 { :equal } else { :greater }
 }
 
 pub fn Fraction.plus(self, other: Fraction) -> Fraction {
+  claim result.value() == @value().plus(other.value())
+
   Fraction {
     numerator: @numerator.mul(other.denominator).add(other.numerator.mul(@denominator)),
     denominator: @denominator.mul(other.denominator),
   }
 }
 
-pub fn Fraction.minus(self, other: Fraction) -> Fraction { @plus(other.negated()) }
+pub fn Fraction.minus(self, other: Fraction) -> Fraction {
+  claim result.value() == @value().minus(other.value())
+
+  @plus(other.negated())
+}
 
 pub fn Fraction.times(self, other: Fraction) -> Fraction {
+  claim result.value() == @value().times(other.value())
+
   Fraction {
     numerator: @numerator.mul(other.numerator),
     denominator: @denominator.mul(other.denominator),
@@ -60,7 +76,8 @@ pub fn Fraction.times(self, other: Fraction) -> Fraction {
 }
 
 pub fn Fraction.divided_by(self, divisor: Fraction) -> Fraction {
-  proved require divisor.numerator.value() != 0
+  proved require divisor.value().above != 0
+  claim result.value() == @value().divided_by(divisor.value())
 
   numerator = @numerator.mul(divisor.denominator)
   denominator = @denominator.mul(divisor.numerator)
@@ -72,6 +89,8 @@ pub fn Fraction.divided_by(self, divisor: Fraction) -> Fraction {
 }
 
 fn Fraction.in_lowest_terms(self) -> Fraction {
+  claim result.value().equals(@value())
+
   common = @numerator.magnitude.gcd(@denominator.magnitude).to_integer()
   Fraction {
     numerator: divide_evenly(@numerator, common),
@@ -79,7 +98,10 @@ fn Fraction.in_lowest_terms(self) -> Fraction {
   }
 }
 
+// The library's gcd isn't proved, so this checks that the factor really is one.
 fn divide_evenly(number: Integer, factor: Integer) -> Integer {
+  claim result.value() * factor.value() == number.value()
+
   division = number.div_rem_floor(factor) else panic("a common factor isn't zero")
   if not division.remainder.is_zero() { panic("a common factor leaves no remainder") }
   division.quotient
