@@ -1,8 +1,10 @@
 // Finds every temperature at which a curve's cooling equals a heat load.
+part equilibria_proof
+
 import ./curve { Curve }
 import ./exact { Ratio }
 import ./fraction { Fraction, Order }
-import ./segment { crossing_temperature }
+import ./segment { cooling_at, crossing_temperature, spans }
 
 // What cooling does at a temperature. It can only peak or dip at one of the curve's points.
 pub type Trend = rises | falls | peaks | dips
@@ -13,35 +15,94 @@ pub type Equilibrium =
 
 pub fn Equilibrium.is_stable(self) -> Bool { self is :point(_, :rises) }
 
+pub spec fn Equilibrium.coolest(self) -> Ratio {
+  match self {
+    :point(temperature, _) => temperature.value()
+    :interval(low, _) => low.value()
+  }
+}
+
+pub spec fn Equilibrium.warmest(self) -> Ratio {
+  match self {
+    :point(temperature, _) => temperature.value()
+    :interval(_, high) => high.value()
+  }
+}
+
+pub spec fn Equilibrium.includes(self, temperature: Ratio) -> Bool {
+  exact.is_within(temperature, @coolest(), @warmest())
+}
+
+// True if the temperature is on the curve, and its cooling equals the load.
+pub spec fn is_steady(curve: Curve, load: Ratio, temperature: Ratio) -> Bool {
+  opaque
+  points = curve.points
+  any i in 0..points.size - 1 {
+    spans(points[i], points[i + 1], temperature)
+      and cooling_at(points[i], points[i + 1], temperature).equals(load)
+  }
+}
+
+// True if cooling rises on each segment that has this temperature: two, where they join.
+pub spec fn rises_at(curve: Curve, temperature: Ratio) -> Bool {
+  opaque
+  points = curve.points
+  every i in 0..points.size - 1 {
+    if spans(points[i], points[i + 1], temperature) {
+      points[i].cooling.value().is_below(points[i + 1].cooling.value())
+    }
+  }
+}
+
+// True if the equilibrium isn't empty, each of its temperatures is steady, and it's called stable
+// exactly if cooling rises there.
+pub spec fn is_right(found: Equilibrium, curve: Curve, load: Ratio) -> Bool {
+  opaque
+  (found is :point(_, _) or found.coolest().is_below(found.warmest())) and every t: Ratio {
+    if found.includes(t) {
+      is_steady(curve, load, t) and found.is_stable() == rises_at(curve, t)
+    }
+  }
+}
+
 // Returns the separate equilibria, from the coolest to the warmest.
 pub fn find(curve: Curve, load: Fraction) -> List<Equilibrium> {
+  claim every found in result { is_right(found, curve, load.value()) }
+
+  // No steady temperature is missed.
+  claim every t: Ratio {
+    if is_steady(curve, load.value(), t) {
+      any found in result { found.includes(t) }
+    }
+  }
+
+  // There's a gap between any two, so none is repeated and no flat stretch is split.
+  claim every j in 0..result.size {
+    every i in 0..j { result[i].warmest().is_below(result[j].coolest()) }
+  }
+
   sides = curve.points.map(point => point.cooling.compare(load))
-  find_meetings(sides).map(meeting => equilibrium_at(curve, load, sides, meeting))
+  meetings = find_meetings(sides)
+  equilibria = meetings.map(meeting => equilibrium_at(curve, load, sides, meeting))
+  prove are_sides(curve, load.value(), sides)
+  prove every i in 0..meetings.size {
+    describes(equilibria[i], curve, load.value(), sides, meetings[i])
+  }
+
+  proof all_are_right(curve, load.value(), sides, meetings, equilibria)
+  proof none_is_missed(curve, load.value(), sides, meetings, equilibria)
+  proof all_are_apart(curve, load.value(), sides, meetings, equilibria)
+  equilibria
 }
 
 // Where the curve meets the load: strictly inside a segment, or at a run of its own points.
 type Meeting = crossing(first: Size) | run(first: Size, last: Size)
 
-spec fn is_meeting(sides: [Order], meeting: Meeting) -> Bool {
-  match meeting {
-    :crossing(first) => first + 1 < sides.size and are_opposite(sides[first], sides[first + 1])
-    :run(first, last) => first <= last < sides.size
-      and every i in first..=last { sides[i] is :equal }
-      and (first == 0 or sides[first - 1] is not :equal)
-      and (last + 1 == sides.size or sides[last + 1] is not :equal)
-  }
-}
-
-spec fn are_sides(curve: Curve, load: Ratio, sides: [Order]) -> Bool {
-  sides.size == curve.points.size and every i in 0..sides.size {
-    (sides[i] is :less) == curve.points[i].cooling.value().is_below(load)
-      and (sides[i] is :equal) == curve.points[i].cooling.value().equals(load)
-  }
-}
-
 // `sides` says how each point's cooling compares with the load.
 fn find_meetings(sides: [Order]) -> List<Meeting> {
   claim every meeting in result { is_meeting(sides, meeting) }
+  claim has_meetings_before(sides, result, sides.size)
+  claim are_in_order(result)
 
   var meetings = List<Meeting>(), first = 0
   while first < sides.size {
@@ -50,7 +111,9 @@ fn find_meetings(sides: [Order]) -> List<Meeting> {
       or first == sides.size
       or sides[first - 1] is not :equal
       or sides[first] is not :equal
-    invariant every meeting in meetings { is_meeting(sides, meeting) }
+    invariant every meeting in meetings { is_meeting(sides, meeting) and meeting.last() < first }
+    invariant has_meetings_before(sides, meetings, first)
+    invariant are_in_order(meetings)
 
     var last = first
     if sides[first] is :equal {
@@ -77,6 +140,7 @@ fn are_opposite(one: Order, other: Order) -> Bool {
 
 fn equilibrium_at(curve: Curve, load: Fraction, sides: [Order], meeting: Meeting) -> Equilibrium {
   proved require are_sides(curve, load.value(), sides), is_meeting(sides, meeting)
+  claim describes(result, curve, load.value(), sides, meeting)
 
   points = curve.points
   match meeting {

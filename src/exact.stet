@@ -11,6 +11,10 @@ pub spec fn Ratio.is_below(self, other: Ratio) -> Bool { @gap(other) < 0 }
 pub spec fn Ratio.equals(self, other: Ratio) -> Bool { @gap(other) == 0 }
 pub spec fn Ratio.is_at_most(self, other: Ratio) -> Bool { @gap(other) <= 0 }
 
+pub spec fn is_within(number: Ratio, low: Ratio, high: Ratio) -> Bool {
+  number.is_valid() and low.is_at_most(number) and number.is_at_most(high)
+}
+
 pub spec fn Ratio.plus(self, other: Ratio) -> Ratio {
   Ratio { above: @above * other.below + other.above * @below, below: @below * other.below }
 }

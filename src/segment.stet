@@ -6,6 +6,7 @@ import ./lines { Line }
 
 // The spec's linear interpolation.
 pub spec fn cooling_at(from: Point, to: Point, temperature: Ratio) -> Ratio {
+  opaque
   line(from, to).y_at(temperature)
 }
 
@@ -19,8 +20,7 @@ spec fn line(from: Point, to: Point) -> Line {
 }
 
 pub spec fn spans(from: Point, to: Point, temperature: Ratio) -> Bool {
-  from.temperature.value().is_at_most(temperature)
-    and temperature.is_at_most(to.temperature.value())
+  exact.is_within(temperature, from.temperature.value(), to.temperature.value())
 }
 
 // True if one end cools less than the load, and the other more.
@@ -39,6 +39,7 @@ pub fn crossing_temperature(from: Point, to: Point, load: Fraction) -> Fraction 
 }
 
 pub spec fn crossing(from: Point, to: Point, load: Ratio) -> Ratio {
+  opaque
   line(from, to).flipped().y_at(load)
 }
 
