@@ -3,11 +3,17 @@
 // Opens a fan curve in the editor, and then answers the heat loads that are typed one per line.
 import cli
 import io
+import user
 import ./curve { Curve }
+import ./curve_file { CurveFile }
 import ./dialog { Dialog }
 import ./fraction
 import ./report
 import ./workbench { Workbench }
+
+// The only files that are written are the editor's draft and an edit that was offered for saving.
+claim never uses files except [files.read, user.any_editor, CurveFile.save]
+claim never uses CurveFile.save except [workbench.offer]
 
 // Finds every steady temperature of a fan curve, for heat loads typed one per line.
 data Options {

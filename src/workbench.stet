@@ -30,6 +30,12 @@ fn mend(take file: CurveFile, edit engineer: Dialog) -> Workbench? {
 }
 
 pub fn Workbench.edit_curve(edit self, edit engineer: Dialog) {
+  // The previous curve stays in use unless the engineer agrees to replace it.
+  claim @in_use == old @in_use or last wants_to_replace returned true
+
+  // A rejected edit is never offered.
+  claim before wants_to_replace(_, _) { last validate returned some(_) }
+
   if revise(@in_use.text, edit engineer) is some(edited)
       and not @is_used_and_saved(edited)
       and offer(edited, edit @file, edit engineer) {
@@ -47,6 +53,10 @@ fn Workbench.is_used_and_saved(self, version: Version) -> Bool {
 // Asks whether to replace the curve, and saves it if so. A curve that can't be saved is still
 // accepted, so that one from a read-only file can be tuned.
 fn offer(edited: Version, edit file: CurveFile, edit engineer: Dialog) -> Bool {
+  claim before CurveFile.save(_, _, text) {
+    text == edited.text and last wants_to_replace returned true
+  }
+
   seen = file.look()
   if not wants_to_replace(file.has_other_changes(seen), edit engineer) { return false }
   file.save(seen, edited.text) catch e {
