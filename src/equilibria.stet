@@ -84,10 +84,6 @@ pub fn find(curve: Curve, load: Fraction) -> List<Equilibrium> {
   sides = curve.points.map(point => point.cooling.compare(load))
   meetings = find_meetings(sides)
   equilibria = meetings.map(meeting => equilibrium_at(curve, load, sides, meeting))
-  prove are_sides(curve, load.value(), sides)
-  prove every i in 0..meetings.size {
-    describes(equilibria[i], curve, load.value(), sides, meetings[i])
-  }
 
   proof all_are_right(curve, load.value(), sides, meetings, equilibria)
   proof none_is_missed(curve, load.value(), sides, meetings, equilibria)
@@ -106,22 +102,14 @@ fn find_meetings(sides: [Order]) -> List<Meeting> {
 
   var meetings = List<Meeting>(), first = 0
   while first < sides.size {
-    invariant 0 <= first <= sides.size
-    invariant first == 0
-      or first == sides.size
-      or sides[first - 1] is not :equal
-      or sides[first] is not :equal
     invariant every meeting in meetings { is_meeting(sides, meeting) and meeting.last() < first }
+
+    // Nothing before `first` has been missed.
     invariant has_meetings_before(sides, meetings, first)
-    invariant are_in_order(meetings)
 
     var last = first
     if sides[first] is :equal {
-      while last + 1 < sides.size and sides[last + 1] is :equal {
-        invariant first <= last < sides.size and every i in first..=last { sides[i] is :equal }
-
-        last += 1
-      }
+      while last + 1 < sides.size and sides[last + 1] is :equal { last += 1 }
 
       meetings.push(:run(first, last))
     } else if first + 1 < sides.size and are_opposite(sides[first], sides[first + 1]) {

@@ -133,14 +133,11 @@ proof fn crossing_is_right(
   segment.ends_give_the_slope(from, to, load)
   exact.order_is_transitive(from.temperature.value(), found.coolest(), t)
   exact.order_is_transitive(t, found.coolest(), to.temperature.value())
-  prove is_on_segment(curve, first, t)
   prove every i in 0..curve.points.size - 1 {
     if is_on_segment(curve, i, t) { i == first }
   } by {
     others_are_outside(curve, i, first, t)
     others_are_outside(curve, i, first + 1, t)
-    others_are_outside(curve, first, i, t)
-    others_are_outside(curve, first, i + 1, t)
   }
 }
 
@@ -170,13 +167,11 @@ proof fn run_is_right(
     }
 
     if first > 0 {
-      prove is_on_segment(curve, first - 1, t)
       segment.solutions_without_crossing(curve.points[first - 1], curve.points[first], load, t)
       segment.ends_give_the_slope(curve.points[first - 1], curve.points[first], load)
     }
 
     if first + 1 < curve.points.size {
-      prove is_on_segment(curve, first, t)
       segment.solutions_without_crossing(curve.points[first], curve.points[first + 1], load, t)
       segment.ends_give_the_slope(curve.points[first], curve.points[first + 1], load)
     }

@@ -39,10 +39,6 @@ pub proof fn order_is_transitive(a: Ratio, b: Ratio, c: Ratio) {
   claim if a.is_at_most(b) and b.is_below(c) { a.is_below(c) }
 
   prove a.gap(c) * b.below == a.gap(b) * c.below + b.gap(c) * a.below
-
-  scaling_keeps_order(a.gap(c), 0, b.below)
-  scaling_keeps_order(a.gap(b), 0, c.below)
-  scaling_keeps_order(b.gap(c), 0, a.below)
 }
 
 pub proof fn sign_of_product(a: Int, b: Int) {

@@ -29,10 +29,9 @@ pub proof fn flipping_negates_offset(line: Line, x: Ratio, y: Ratio) {
 pub proof fn height_is_valid(line: Line, x: Ratio) {
   require line.is_valid(), x.is_valid()
   claim line.y_at(x).is_valid()
-
-  prove line.share(x).is_valid()
 }
 
+// The sign of the offset says whether the line passes above, through or below (x, y).
 pub proof fn height_by_offset(line: Line, x: Ratio, y: Ratio) {
   require line.is_valid()
 
@@ -62,7 +61,6 @@ pub proof fn height_by_offset(line: Line, x: Ratio, y: Ratio) {
     y1.below,
   )
   prove line.y_at(x).gap(y) == offset * (y0.below * x0.below)
-  sign_of_product(offset, y0.below * x0.below)
 }
 
 proof fn gap_of_step(start: Ratio, share: Ratio, rise: Ratio, y: Ratio) {
@@ -70,6 +68,7 @@ proof fn gap_of_step(start: Ratio, share: Ratio, rise: Ratio, y: Ratio) {
     == start.gap(y) * share.below * rise.below + share.above * rise.above * start.below * y.below
 }
 
+// The last step of `height_by_offset`. Here x, y and the ends stand for their denominators.
 proof fn factor_out(
   direction: Int,
   above: Int,
@@ -100,8 +99,14 @@ pub proof fn offset_by_ends(line: Line, x: Ratio, y: Ratio) {
 
   prove line.offset(x, y)
     == y0.gap(y) * x1.gap(x) * (y1.below * x0.below) + y1.gap(y) * x.gap(x0) * (y0.below * x1.below)
+
+  // The first term has the sign of the first end's height times its weight.
   sign_of_product(y0.gap(y), x1.gap(x))
   sign_of_product(y0.gap(y) * x1.gap(x), y1.below * x0.below)
+
+  // The same goes for the second.
   sign_of_product(y1.gap(y), x.gap(x0))
+
+  // Denominators are positive, so they change neither sign.
   sign_of_product(y1.gap(y) * x.gap(x0), y0.below * x1.below)
 }

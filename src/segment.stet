@@ -29,6 +29,7 @@ pub spec fn crosses(from: Point, to: Point, load: Ratio) -> Bool {
   at_start < 0 < at_end or at_end < 0 < at_start
 }
 
+// The temperature at which the line through two points has the load as its cooling.
 pub fn crossing_temperature(from: Point, to: Point, load: Fraction) -> Fraction {
   proved require is_cooler(from, to), crosses(from, to, load.value())
   claim result.value() == crossing(from, to, load.value())
@@ -67,6 +68,8 @@ pub proof fn crossing_is_the_one_solution(from: Point, to: Point, load: Ratio, t
   ends_give_the_slope(from, to, load)
   lines.height_by_offset(line(from, to), temperature, load)
   lines.height_by_offset(line(from, to).flipped(), load, temperature)
+
+  // A point is on the line exactly when it's on the flipped one.
   lines.flipping_negates_offset(line(from, to), temperature, load)
 }
 
