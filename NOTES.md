@@ -12,3 +12,16 @@
 4. No equilibrium is listed twice, and my load is flagged exactly when it has several separate ones.
 5. A curve whose temperatures don't strictly increase is never used, and my previous curve stays in use.
 6. My curve and its file are replaced only after I say yes.
+
+## Other rules
+- A curve needs at least two points, and its file must exist and be UTF-8.
+- No number has a range or a limit on its digits. Temperature and duty are in the engineer's own units, and duty affects no answer.
+- A load with no equilibrium is told whether cooling is above or below it on the whole curve.
+- After a rejection, a terminal offers to reopen the rejected text. If the file itself is rejected at the start and isn't mended, the program ends.
+- An edit that's declined is dropped. Ctrl-C or the end of the input at a question means no.
+- If the editor exits with an error, the previous curve stays, and the message says where any changes were left.
+- A confirmed curve that can't be saved is still used, and the next `edit` offers to save it again.
+- `edit` opens the curve in use, and doesn't reread the file. If the file was changed elsewhere, the question says that a yes will overwrite that.
+- In a pipe, `edit` still runs the editor, which shares the input. If the curve was changed and is valid, the lines that follow are read as the answer until one is y or n.
+- History lasts for one session. A paste of several lines is answered line by line.
+- The exit code is 1 if there's no valid curve to start with, or if anything was refused or failed in a piped session. It's 2 for a wrong command line or a file that can't be read.
