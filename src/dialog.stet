@@ -39,8 +39,27 @@ pub fn Dialog.read_line(edit self) -> Text? {
   @submitted.pop_front()
 }
 
+spec fn is_yes(line: Str) -> Bool { line.trim().lower_ascii() is "y" | "yes" }
+spec fn is_no(line: Str) -> Bool { line.trim().lower_ascii() is "n" | "no" }
+
+// True if the latest plain line that was read says yes.
+spec fn was_told_yes() -> Bool {
+  last io.read_stdin_line returned some(line) and is_yes(line.utf8_lossy())
+}
+
 // Asks until the answer is yes or no. Ctrl-C and the end of the input count as no.
 pub fn Dialog.confirm(edit self, question: Str) -> Bool {
+  claim if succeeds and result { last prompt.confirm returned true or was_told_yes() }
+
+  // The question is only put once, and Enter by itself is no answer to it.
+  claim before prompt.confirm(asked, default) {
+    asked == question and default is none and not prompt.confirm called
+  }
+
+  claim before Dialog.confirm_plainly(_, asked) {
+    asked == question and not prompt.confirm called and not Dialog.confirm_plainly called
+  }
+
   if not is_interactive() { return @confirm_plainly(question) }
   terminal.prompt(screen => with screen_io.ScreenIo = screen {
     prompt.confirm(question, none) catch screen_io.Interrupted(_) { false }
@@ -50,6 +69,15 @@ pub fn Dialog.confirm(edit self, question: Str) -> Bool {
 }
 
 fn Dialog.confirm_plainly(edit self, question: Str) -> Bool {
+  claim if succeeds { result == was_told_yes() }
+
+  // The first answer counts, so a later yes can't overrule a no.
+  claim before io.read_stdin_line(_) {
+    not any io.read_stdin_line(_) returned some(line) {
+      is_yes(line.utf8_lossy()) or is_no(line.utf8_lossy())
+    }
+  }
+
   while read_plain_line("{question} [y/n] ") is some(line) {
     match line.trim().lower_ascii() {
       "y" | "yes" => return true

@@ -16,6 +16,9 @@ const steep_answer = "100 W: 1 equilibrium\n  30: stable, cooling rises\n"
 const unordered = "20 0 0\n20 100 200\n"
 const rejection = "fan-curve: the curve is rejected: line 2: the temperature must be higher than the one on line 1\n"
 
+const question = "Replace the curve and save it?"
+const unanswered = "fan-curve: expected y or n in answer to: {question}\n"
+
 const replaced = "The edited curve is in use.\n"
 const kept = "The previous curve stays in use.\n"
 
@@ -151,12 +154,60 @@ test "an edit that isn't confirmed is dropped" with scenarios {
     expect read_file("shown") == gentle
 
     write_file("typed", steep)
-    expect run_command("fan.curve", input: "edit\n100\n") == CommandResult {
-      exit_code: 1,
-      stdout: kept,
-      stderr: "fan-curve: expected y or n in answer to: Replace the curve and save it?\n",
+    expect run_command("fan.curve", input: "edit\n100\n")
+      == CommandResult { exit_code: 1, stdout: kept, stderr: unanswered }
+
+    expect read_file("fan.curve") == gentle
+  })
+}
+
+test "in a pipe, the first yes or no is the answer" with scenarios {
+  with_tool(() => {
+    for word in ["y", "Y", "yes", "YES", " yes\t\r"] {
+      write_file("fan.curve", gentle)
+      write_file("typed", steep)
+      expect run_command("fan.curve", input: "edit\n{word}\n100\n")
+        == CommandResult { stdout: replaced + steep_answer }
+      expect read_file("fan.curve") == steep
     }
 
+    write_file("fan.curve", gentle)
+    for word in ["n", "N", "no", "NO", " no\t\r"] {
+      write_file("typed", steep)
+      expect run_command("fan.curve", input: "edit\n{word}\n100\n")
+        == CommandResult { stdout: kept + gentle_answer }
+      expect read_file("fan.curve") == gentle
+    }
+  })
+}
+
+test "in a pipe, any other line is asked about again" with scenarios {
+  with_tool(() => {
+    for word in ["", "ye", "yes?", "yes no", "nope", "1", "quit"] {
+      write_file("typed", steep)
+      expect run_command("fan.curve", input: "edit\n{word}\nno\n100\n")
+        == CommandResult { exit_code: 1, stdout: kept + gentle_answer, stderr: unanswered }
+      expect read_file("fan.curve") == gentle
+    }
+  })
+}
+
+test "at a terminal, only a yes replaces the curve" with scenarios {
+  with_tool(() => {
+    (settings, keys) = each(
+      ("", "n\r"),
+      ("", "No\r"),
+      ("", "\rn\r"),
+      ("", "\u{3}"),
+      ("", "\u{4}"),
+      ("TERM=dumb ", "no\r"),
+      ("TERM=dumb ", "\rn\r"),
+    )
+    write_file("typed", steep)
+    tool = start_command("{settings}fan.curve", has_terminal: true)
+    press(tool, "", "{question} [y/n]")
+    press(tool, keys, "{kept}{help}\nload>")
+    press(tool, "100\r", "{gentle_answer}load>")
     expect read_file("fan.curve") == gentle
   })
 }
