@@ -19,6 +19,14 @@ pub fn CurveFile.has_other_changes(self, seen: Snapshot) -> Bool {
 
 // Fails, and writes nothing, if the file has changed again since it was seen.
 pub fn CurveFile.save(edit self, seen: Snapshot, text: Str) {
+  claim before Snapshot.replace_if_unchanged(expected, path, bytes, _) {
+    expected == seen and path == old @path and bytes == text.bytes
+  }
+
+  claim never uses files except [Snapshot.replace_if_unchanged]
+  claim if succeeds { Snapshot.replace_if_unchanged returned _ and @known == text }
+  claim if fails { @known == old @known }
+
   seen.replace_if_unchanged(@path, text)
   @known = text
 }

@@ -344,3 +344,17 @@ test "a file that's rejected at the start can be mended, or else the tool ends" 
     expect read_file("shown") == unordered and read_file("fan.curve") == steep
   })
 }
+
+test "a mended curve that's declined is neither used nor saved" with scenarios {
+  with_tool(() => {
+    write_file("fan.curve", unordered)
+    write_file("typed", steep)
+    tool = start_command("fan.curve", has_terminal: true)
+    press(tool, "", "Mend it in the editor? [y/n]")
+    press(tool, "y\r", "{question} [y/n]")
+    tool.type_text(each("n\r", "no\r", "\u{3}", "\u{4}"))
+    expect tool.wait_for_exit(5s) == 1
+    expect not screen(tool).contains("load>")
+    expect read_file("fan.curve") == unordered
+  })
+}

@@ -11,10 +11,24 @@ pub data Version { text: Text, curve: Curve }
 
 pub type Workbench { file: CurveFile, pub readonly in_use: Version }
 
+// True if this is the version that was last offered, and the engineer said yes to it.
+spec fn was_accepted(version: Version) -> Bool {
+  last offer(offered, _, _) returned true and offered == version
+}
+
 // Reads the curve, and at a terminal opens it in the editor. Elsewhere that waits for an `edit`
 // line, since an editor would take the piped loads for keys. Returns none if no valid curve
 // results.
 pub fn Workbench.open(path: Path, edit engineer: Dialog) -> Workbench? {
+  // A session starts with the curve in the file, unless the engineer accepts another.
+  claim if succeeds and result is some(bench) {
+    if offer returned true {
+      was_accepted(bench.in_use)
+    } else {
+      last io.read_text(source, _) returned text and source == path and bench.in_use.text == text
+    }
+  }
+
   file = CurveFile.read(path)
   in_use = validate(file.known, edit engineer) else return mend(file, edit engineer)
   var bench = Workbench { file, in_use }
@@ -24,6 +38,10 @@ pub fn Workbench.open(path: Path, edit engineer: Dialog) -> Workbench? {
 
 // Starts from a file that was rejected, so there's no previous curve to fall back on.
 fn mend(take file: CurveFile, edit engineer: Dialog) -> Workbench? {
+  claim if succeeds {
+    if result is some(bench) { was_accepted(bench.in_use) } else { offer never returned true }
+  }
+
   if not wants_to_mend(edit engineer) { return none }
   in_use = try revise(file.known, edit engineer)
   if offer(in_use, edit file, edit engineer) { Workbench { file, in_use } } else { none }
@@ -32,6 +50,11 @@ fn mend(take file: CurveFile, edit engineer: Dialog) -> Workbench? {
 pub fn Workbench.edit_curve(edit self, edit engineer: Dialog) {
   // The previous curve stays in use unless the engineer agrees to replace it.
   claim @in_use == old @in_use or last wants_to_replace returned true
+
+  // If they do, the curve in use is the one that they were asked about.
+  claim if succeeds {
+    if offer returned true { was_accepted(@in_use) } else { @in_use == old @in_use }
+  }
 
   // A rejected edit is never offered.
   claim before wants_to_replace(_, _) { last validate returned some(_) }
@@ -57,6 +80,18 @@ fn offer(edited: Version, edit file: CurveFile, edit engineer: Dialog) -> Bool {
     text == edited.text and last wants_to_replace returned true
   }
 
+  // The answer decides, and a yes is always followed by a try at saving.
+  claim wants_to_replace.calls.size <= 1
+  claim if succeeds { result == (last wants_to_replace returned true) }
+  claim if succeeds and result { CurveFile.save called }
+
+  // A change that was made elsewhere is only overwritten if the question said so.
+  claim before CurveFile.save(_, seen, _) {
+    if seen.bytes is some(bytes) and bytes != (old file).known.bytes {
+      last wants_to_replace(has_other_changes, _) returned true and has_other_changes
+    }
+  }
+
   seen = file.look()
   if not wants_to_replace(file.has_other_changes(seen), edit engineer) { return false }
   file.save(seen, edited.text) catch e {
@@ -67,6 +102,14 @@ fn offer(edited: Version, edit file: CurveFile, edit engineer: Dialog) -> Bool {
 }
 
 fn wants_to_replace(has_other_changes: Bool, edit engineer: Dialog) -> Bool {
+  claim Dialog.confirm.calls.size <= 1
+  claim if succeeds { result == (last Dialog.confirm returned true) }
+  claim before Dialog.confirm(_, question) {
+    question.starts_with(
+      if has_other_changes { "The file was changed" } else { "Replace the curve" }
+    )
+  }
+
   engineer.confirm(
     if has_other_changes {
       "The file was changed elsewhere. Replace the curve, and overwrite that?"
