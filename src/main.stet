@@ -42,6 +42,14 @@ fn answer_lines(edit bench: Workbench, edit engineer: Dialog) {
 }
 
 fn answer_load(curve: Curve, typed: Str, edit engineer: Dialog) {
+  // A load gets its whole answer, and nothing else is printed.
+  claim io.printed()
+    == if fraction.parse(typed) is some(load) {
+      report.answer(curve, load).flat_map(line => "{line}\n".bytes)
+    } else {
+      []
+    }
+
   load = fraction.parse(typed) else {
     engineer.complain("\"{typed}\" isn't a heat load or a command. Type help to see them.")
     return

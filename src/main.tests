@@ -57,6 +57,27 @@ test "each line of a pipe is answered, until quit" with scenarios {
   })
 }
 
+const stalling: [u8] = embed "../stalling.curve"
+
+test "the example curve's dip, peak and flat stretch aren't called stable" with scenarios {
+  with_tool(() => {
+    write_file("stalling.curve", stalling)
+    expect run_command("stalling.curve", input: "100\n130\n160\n") == CommandResult {
+      stdout: """
+        100 W: 2 equilibria, WARNING: the cabinet could hunt between them
+          30: stable, cooling rises
+          45: not stable, cooling dips
+        130 W: 2 equilibria, WARNING: the cabinet could hunt between them
+          35: not stable, cooling peaks
+          95/2 (~47.50): stable, cooling rises
+        160 W: 1 equilibrium
+          50 to 60: not stable, cooling is flat
+
+        """,
+    }
+  })
+}
+
 test "a bad line is reported safely, and the next is still answered" with scenarios {
   with_tool(() => {
     expect run_command("fan.curve", input: "hot\u{1b}[2J\n100\n") == CommandResult {

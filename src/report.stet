@@ -5,6 +5,17 @@ import ./fraction { Fraction }
 
 // Returns a heading, and then a line for each equilibrium.
 pub fn answer(curve: Curve, load: Fraction) -> List<Text> {
+  spec all = equilibria.find(curve, load)
+  claim result.size == 1 + all.size
+  claim every i in 0..all.size { result[i + 1] == describe(all[i]) }
+
+  // The heading counts the equilibria, and warns exactly when there are several.
+  claim result[0] == match all.size {
+    0 => "{load} W: no equilibrium, {why_none(curve, load)}"
+    1 => "{load} W: 1 equilibrium"
+    else => "{load} W: {all.size} equilibria, WARNING: the cabinet could hunt between them"
+  }
+
   found = equilibria.find(curve, load)
   summary = match found.size {
     0 => "no equilibrium, {why_none(curve, load)}"
@@ -25,6 +36,15 @@ fn why_none(curve: Curve, load: Fraction) -> Str {
 }
 
 fn describe(equilibrium: Equilibrium) -> Text {
+  // Each wording is spelled out, so that the claim doesn't rest on how the code picks a verdict.
+  claim result == match equilibrium {
+    :point(temperature, :rises) => "  {show(temperature)}: stable, cooling rises"
+    :point(temperature, :falls) => "  {show(temperature)}: not stable, cooling falls"
+    :point(temperature, :peaks) => "  {show(temperature)}: not stable, cooling peaks"
+    :point(temperature, :dips) => "  {show(temperature)}: not stable, cooling dips"
+    :interval(low, high) => "  {show(low)} to {show(high)}: not stable, cooling is flat"
+  }
+
   verdict = if equilibrium.is_stable() { "stable" } else { "not stable" }
   match equilibrium {
     :point(temperature, trend) => "  {show(temperature)}: {verdict}, cooling {trend.name}"
@@ -33,6 +53,13 @@ fn describe(equilibrium: Equilibrium) -> Text {
 }
 
 fn show(temperature: Fraction) -> Text {
+  claim result
+    == if temperature.approximation() is some(rounded) {
+      "{temperature} (~{rounded})"
+    } else {
+      "{temperature}"
+    }
+
   approximation = temperature.approximation() else return "{temperature}"
   "{temperature} (~{approximation})"
 }

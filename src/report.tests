@@ -39,3 +39,18 @@ test "a load with no equilibrium is told which side it's on" {
   expect answer_text(stalling, "-1")
     == "-1 W: no equilibrium, cooling is above the load on the whole curve"
 }
+
+test "each shape that a curve can have where it touches the load" {
+  (before, after, expected) = each(
+    (4, 4, "1: not stable, cooling peaks"),
+    (4, 5, "1 to 2: not stable, cooling is flat"),
+    (4, 6, "1: stable, cooling rises"),
+    (5, 4, "0 to 1: not stable, cooling is flat"),
+    (5, 5, "0 to 2: not stable, cooling is flat"),
+    (5, 6, "0 to 1: not stable, cooling is flat"),
+    (6, 4, "1: not stable, cooling falls"),
+    (6, 5, "1 to 2: not stable, cooling is flat"),
+    (6, 6, "1: not stable, cooling dips"),
+  )
+  expect answer_text("0 0 {before}\n1 0 5\n2 0 {after}", "5") == "5 W: 1 equilibrium\n  {expected}"
+}
