@@ -2,6 +2,7 @@
 import big { Integer, Nat }
 import system
 import ./exact { Ratio }
+import ./numerals
 
 // Arithmetic doesn't reduce its results, since only a number that's printed needs that. So use
 // `compare` to tell whether two fractions are equal.
@@ -14,11 +15,17 @@ pub spec fn Fraction.value(self) -> Ratio {
 
 // Reads a whole number, a decimal or a ratio with an optional sign, such as 40, -2.5 or 130/3.
 pub fn parse(text: Str) -> Fraction? {
+  claim (result is none) == (numerals.meaning(text) is none)
+  claim if result is some(number) { numerals.meaning(text) == number.value() }
+
   if text.strip_prefix("-") is some(rest) { return (try parse_unsigned(rest)).negated() }
   parse_unsigned(text.trim_prefix("+"))
 }
 
 fn parse_unsigned(text: Str) -> Fraction? {
+  claim (result is none) == (numerals.unsigned_meaning(text) is none)
+  claim if result is some(number) { numerals.unsigned_meaning(text) == number.value() }
+
   if text.cut('/') is (above, some(below)) {
     denominator = try parse_digits(below)
     if denominator.is_zero() { return none }
@@ -110,8 +117,19 @@ fn divide_evenly(number: Integer, factor: Integer) -> Integer {
 // Writes the fraction in lowest terms, as in 130/3, or as a whole number if it is one.
 pub Fraction is Shown {
   fn text(self) -> Text {
+    claim numerals.meaning(result) is some(written) and written.equals(@value())
+
     Fraction { numerator, denominator } = @in_lowest_terms()
+    proof numerals.whole_number_reads_back(numerator.value())
+    proof numerals.ratio_reads_back(numerator.value(), denominator.value())
     if denominator == Integer.from_int(1) { "{numerator}" } else { "{numerator}/{denominator}" }
+  }
+}
+
+// A number that's printed can be typed back in, and is then exactly the same.
+pub proof fn printed_number_reads_back(number: Fraction) {
+  claim if number.text() returns printed and parse(printed) returns typed {
+    typed is some(same) and same.value().equals(number.value())
   }
 }
 

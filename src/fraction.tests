@@ -38,6 +38,11 @@ test "an approximation has two places" {
   expect number("12/4").approximation() is none
 }
 
+test "an approximation that's halfway takes the even hundredth" {
+  (typed, written) = each(("0.125", "0.12"), ("0.135", "0.14"), ("-0.125", "-0.12"))
+  expect number(typed).approximation() == written
+}
+
 type Denominator = Int where 1 <= it <= 1000
 
 // Writes a ratio of two Ints as a Fraction should be written.
@@ -55,4 +60,13 @@ test "arithmetic agrees with the school rules" (x: i16, b: Denominator, y: i16, 
   if c != 0 { expect "{left.divided_by(right)}" == reduced(a * d, b * c) }
   expect (left.compare(right) == :less) == (a * d < c * b)
   expect (left.compare(right) == :greater) == (a * d > c * b)
+}
+
+test "an approximation is the nearest hundredth" (above: i16, below: Denominator) {
+  rounded = number("{above}/{below}").approximation()
+  expect (rounded is none) == (Int(above) % below == 0)
+  if rounded is some(text) {
+    expect text.cut('.') is (whole, some(places)) and not whole.is_empty() and places.size == 2
+    expect text.replace(".", "").to_int() == Int(above).mul_div(100, below, :half_even)
+  }
 }
