@@ -1,6 +1,7 @@
 // A fan curve: the points that were measured, and the text that they're read from.
-import ./exact
+import ./exact { Ratio }
 import ./fraction { Fraction }
+import ./numerals
 
 // `cooling` is in watts. The duty is part of the measurement, and no answer depends on it.
 pub data Point { temperature: Fraction, duty: Fraction, cooling: Fraction }
@@ -65,10 +66,55 @@ pub Rejection is Shown {
   }
 }
 
+// What the lines hold before their comments, where that isn't blank.
+spec fn rows_of(lines: [Str]) -> [[u8]] {
+  lines.filter(line => not line.cut('#').0.is_blank()).map(line => line.bytes.cut('#').0)
+}
+
+spec fn numbers_in(row: [u8]) -> [Ratio?] { row.word_list().map(word => numerals.meaning(word)) }
+
+spec fn is_written_as(point: Point, row: [u8]) -> Bool {
+  opaque
+  numbers_in(row) is [temperature, duty, cooling]
+    and temperature == point.temperature.value()
+    and duty == point.duty.value()
+    and cooling == point.cooling.value()
+}
+
+spec fn is_a_point(row: [u8]) -> Bool { numbers_in(row) is [some(_), some(_), some(_)] }
+
+spec fn is_cooler_row(one: [u8], other: [u8]) -> Bool {
+  numbers_in(one) is [some(cooler), ..]
+    and numbers_in(other) is [some(warmer), ..]
+    and cooler.is_below(warmer)
+}
+
+// True if the curve has a point for each row of the text, with none dropped, moved or misread.
+pub spec fn Curve.is_read_from(self, text: Str) -> Bool {
+  opaque
+  rows = rows_of(text.trim_prefix("\u{feff}").lines())
+  @points.size == rows.size and every i in 0..rows.size { is_written_as(@points[i], rows[i]) }
+}
+
 // Reads a point from each line. Blank lines are skipped, and # starts a comment.
 pub fn parse(text: Str) -> Curve {
+  claim if succeeds { result.is_read_from(text) }
+
+  // A text is accepted exactly when its rows are two or more points, each warmer than the last.
+  spec rows = rows_of(text.trim_prefix("\u{feff}").lines())
+  claim succeeds
+    == (rows.size >= 2
+      and (every row in rows { is_a_point(row) })
+      and every i in 1..rows.size { is_cooler_row(rows[i - 1], rows[i]) })
+
+  lines = text.trim_prefix("\u{feff}").lines()
   var points = List<Point>(), line_numbers = List<Int>()
-  for index, line in text.trim_prefix("\u{feff}").lines() {
+  for index, line in lines {
+    spec done = rows_of(lines[..index])
+
+    invariant points.size == done.size
+    invariant every i in 0..done.size { is_written_as(points[i], done[i]) }
+
     (content, _) = line.cut('#')
     if content.is_blank() { continue }
     points.push(parse_point(content, index + 1))
@@ -84,6 +130,9 @@ pub fn parse(text: Str) -> Curve {
 }
 
 fn parse_point(content: Str, line: Int) -> Point {
+  claim succeeds == is_a_point(content)
+  claim if succeeds { is_written_as(result, content) }
+
   [temperature, duty, cooling] = content.words().list() else fail Rejection.wrong_columns(line)
   Point {
     temperature: parse_number(temperature, line),

@@ -17,6 +17,16 @@ test "a rejection names the lines at fault" {
   expect parse(each("", "# nothing", "20 0 0")) fails :too_few_points
 }
 
+test "a rejection says what's wrong" {
+  (rejection, message) = each(
+    (Rejection.too_few_points, "a curve needs at least two points"),
+    (Rejection.wrong_columns(2), "line 2: expected three numbers: temperature, duty and cooling"),
+    (Rejection.not_a_number(2, "50%"), "line 2: \"50%\" isn't a number"),
+    (Rejection.not_warmer(4, 2), "line 4: the temperature must be higher than the one on line 2"),
+  )
+  expect "{rejection}" == message
+}
+
 test "temperatures that a float couldn't tell apart still increase" {
   expect columns("0.33333333333333333333333333 0 0\n1/3 0 1").size == 2
   expect parse("1/3 0 1\n0.33333333333333333333333333 0 0") fails :not_warmer(2, 1)

@@ -7,7 +7,8 @@ import ./curve_file { CurveFile }
 import ./dialog { Dialog }
 
 // A valid curve, and the text that it was read from, with the engineer's comments and layout.
-pub data Version { text: Text, curve: Curve }
+pub type Version { pub readonly text: Text, pub readonly curve: Curve }
+  claim @curve.is_read_from(@text)
 
 pub type Workbench { file: CurveFile, pub readonly in_use: Version }
 
