@@ -15,6 +15,11 @@ import ./workbench { Workbench }
 claim never uses files except [files.read, user.any_editor, CurveFile.save]
 claim never uses CurveFile.save except [workbench.offer]
 
+// No load is answered, and no edit is offered, except where the claims below see it.
+claim never uses report.answer except [answer_load]
+claim never uses answer_load except [answer_lines]
+claim never uses workbench.offer except [workbench.mend, Workbench.edit_curve]
+
 // Finds every steady temperature of a fan curve, for heat loads typed one per line.
 data Options {
   curve: cli.File,  // a file with a temperature, a fan duty and the cooling in watts on each line
@@ -30,7 +35,23 @@ const help = """
   """
 
 fn answer_lines(edit bench: Workbench, edit engineer: Dialog) {
+  // The load is the line that was just typed, and the curve is the one that the latest edit left.
+  claim before answer_load(curve, typed, _) {
+    (last Dialog.read_line returned some(line) and typed == line.trim())
+      and if Workbench.edit_curve called {
+        last Workbench.edit_curve(edited, _) returned _ and curve == edited.in_use.curve
+      } else {
+        curve == (old bench).in_use.curve
+      }
+  }
+
   while engineer.read_line() is some(line) {
+    invariant if Workbench.edit_curve called {
+      last Workbench.edit_curve(edited, _) returned _ and bench.in_use == edited.in_use
+    } else {
+      bench.in_use == (old bench).in_use
+    }
+
     match line.trim() {
       "" => {}
       "edit" => bench.edit_curve(edit engineer)
@@ -59,6 +80,12 @@ fn answer_load(curve: Curve, typed: Str, edit engineer: Dialog) {
 }
 
 fn run(path: Path) -> u8 {
+  claim before answer_lines(bench, _) {
+    last Workbench.open(source, _) returned some(opened)
+      and source == path
+      and bench.in_use == opened.in_use
+  }
+
   var engineer = Dialog.new()
   var bench = Workbench.open(path, edit engineer) else return 1
   if dialog.is_interactive() { Console.print(help) }
