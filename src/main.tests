@@ -3,8 +3,8 @@ import io
 import system
 import extra/tui
 import server/scenarios {
-  CommandResult, HostProcess, becomes_true, power_loss, read_file, run_command, set_disk_fault,
-  start_command, write_file,
+  CommandResult, HostProcess, becomes_true, power_loss, read_file, remove_file, run_command,
+  set_disk_fault, start_command, wait, write_file,
 }
 
 const gentle = "20 0 0\n60 100 200\n"
@@ -98,6 +98,10 @@ test "no load is answered without a valid curve" with scenarios {
       exit_code: 2,
       stderr: "fan-curve: \"lost.curve\": no such file or folder\n",
     }
+
+    write_file("latin.curve", concat([gentle, "# 20 ", [0xb0], "C\n"]))
+    expect run_command("latin.curve", input: "100\n")
+      == CommandResult { exit_code: 2, stderr: "fan-curve: \"latin.curve\": it isn't UTF-8 text\n" }
 
     expect run_command("").exit_code == 2
   })
@@ -377,5 +381,103 @@ test "a mended curve that's declined is neither used nor saved" with scenarios {
     expect tool.wait_for_exit(5s) == 1
     expect not screen(tool).contains("load>")
     expect read_file("fan.curve") == unordered
+  })
+}
+
+test "Ctrl-C at a dumb terminal's question ends the tool, and saves nothing" with scenarios {
+  with_tool(() => {
+    write_file("typed", steep)
+    tool = start_command("TERM=dumb fan.curve", has_terminal: true)
+    press(tool, "", "{question} [y/n]")
+    tool.signal(:int)  // A real terminal sends this for Ctrl-C, unless its keys are raw.
+    expect tool.wait_for_exit(5s) == 130
+    expect read_file("fan.curve") == gentle
+  })
+}
+
+table Sample | text: Str              | answer: Str {
+  gentle     | gentle                 | gentle_answer
+  steep      | steep                  | steep_answer
+  falling    | "20 0 200\n70 100 0\n" | "100 W: 1 equilibrium\n  45: not stable, cooling falls\n"
+}
+
+type Reply = yes | no | yes_on_a_full_disk | yes_after_another_save(Sample)
+
+type Step =
+  | revise(Sample, Reply)
+  | revise_badly
+  | abort_the_editor(Sample)
+  | save_elsewhere(Sample)
+  | delete_elsewhere
+
+type Steps = List<Step> where it.size <= 6
+
+// What a session should have, by the rules in NOTES.md. `known` is what it last read or saved.
+type Model { in_use: Sample = :gentle, known: Sample = :gentle, file: Sample? = some(:gentle) }
+
+// Like `press`, but doesn't take an earlier step's output for this one's.
+fn press_afresh(tool: HostProcess, keys: Str, expected: Str) {
+  tool.type_text(keys)
+  wait(1s)
+  press(tool, "", expected)
+}
+
+fn Model.save_elsewhere(edit self, sample: Sample) {
+  write_file("fan.curve", sample.text)
+  @file = sample
+}
+
+fn Model.revise(edit self, tool: HostProcess, edited: Sample, reply: Reply) {
+  write_file("typed", edited.text)
+  if edited == @in_use and edited == @known { return press_afresh(tool, "edit\r", "{kept}load>") }
+
+  seen = @file
+  is_changed = seen is some(sample) and sample != @known
+  press_afresh(tool, "edit\r", if is_changed { "overwrite that? [y/n]" } else { "save it? [y/n]" })
+  expect read_file("shown") == @in_use.text
+
+  match reply {
+    :no => return press_afresh(tool, "n\r", "{kept}load>")
+    :yes => {}
+    :yes_on_a_full_disk => set_disk_fault(:full)
+    :yes_after_another_save(sample) => @save_elsewhere(sample)
+  }
+
+  press_afresh(tool, "y\r", "{replaced}load>")
+  set_disk_fault(:ok)
+  @in_use = edited
+  if reply is not :yes_on_a_full_disk and @file == seen { (@file, @known) = (edited, edited) }
+}
+
+test "the curve in use and its file agree with a model, after any steps" (steps: Steps)
+    with scenarios {
+  with_tool(() => {
+    tool = start_command("fan.curve", has_terminal: true)
+    press(tool, "", "load>")
+    var model = Model {}
+    for step in steps {
+      match step {
+        :revise(edited, reply) => model.revise(tool, edited, reply)
+        :revise_badly => {
+          write_file("typed", unordered)
+          press_afresh(tool, "edit\r", "Mend it in the editor? [y/n]")
+          press_afresh(tool, "n\r", "{kept}load>")
+        }
+        :abort_the_editor(edited) => {
+          write_file("typed", edited.text)
+          write_file("abort", "")
+          press_afresh(tool, "edit\r", "{kept}load>")
+          remove_file("abort")
+        }
+        :save_elsewhere(sample) => model.save_elsewhere(sample)
+        :delete_elsewhere => {
+          remove_file("fan.curve")
+          model.file = none
+        }
+      }
+
+      press_afresh(tool, "100\r", "load> 100\n{model.in_use.answer}load>")
+      expect read_file("fan.curve") == model.file.map(sample => Text(sample.text))
+    }
   })
 }
