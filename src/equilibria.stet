@@ -65,6 +65,14 @@ pub spec fn is_right(found: Equilibrium, curve: Curve, load: Ratio) -> Bool {
   }
 }
 
+pub spec fn is_below_throughout(curve: Curve, load: Ratio) -> Bool {
+  every point in curve.points { point.cooling.value().is_below(load) }
+}
+
+pub spec fn is_above_throughout(curve: Curve, load: Ratio) -> Bool {
+  every point in curve.points { load.is_below(point.cooling.value()) }
+}
+
 // Returns the separate equilibria, from the coolest to the warmest.
 pub fn find(curve: Curve, load: Fraction) -> List<Equilibrium> {
   claim every found in result { is_right(found, curve, load.value()) }
@@ -81,6 +89,11 @@ pub fn find(curve: Curve, load: Fraction) -> List<Equilibrium> {
     every i in 0..j { result[i].warmest().is_below(result[j].coolest()) }
   }
 
+  // If there's none, every point is on the same side of the load.
+  claim if result.is_empty() {
+    is_below_throughout(curve, load.value()) or is_above_throughout(curve, load.value())
+  }
+
   sides = curve.points.map(point => point.cooling.compare(load))
   meetings = find_meetings(sides)
   equilibria = meetings.map(meeting => equilibrium_at(curve, load, sides, meeting))
@@ -88,6 +101,7 @@ pub fn find(curve: Curve, load: Fraction) -> List<Equilibrium> {
   proof all_are_right(curve, load.value(), sides, meetings, equilibria)
   proof none_is_missed(curve, load.value(), sides, meetings, equilibria)
   proof all_are_apart(curve, load.value(), sides, meetings, equilibria)
+  proof one_side_without_meetings(curve, load.value(), sides, meetings)
   equilibria
 }
 

@@ -332,3 +332,26 @@ proof fn stays_near_its_points(
     segment.crossing_is_inside(curve.points[first], curve.points[first + 1], load)
   }
 }
+
+proof fn one_side_without_meetings(curve: Curve, load: Ratio, sides: [Order], meetings: [Meeting]) {
+  require are_sides(curve, load, sides), has_meetings_before(sides, meetings, sides.size)
+  claim if meetings.is_empty() {
+    is_below_throughout(curve, load) or is_above_throughout(curve, load)
+  }
+
+  if meetings.is_empty() {
+    prove every i in 0..sides.size { sides[i] is not :equal and sides[i] == sides[0] } by {
+      side_never_changes(sides, meetings, i)
+    }
+  }
+}
+
+proof fn side_never_changes(sides: [Order], meetings: [Meeting], index: Int) {
+  require meetings.is_empty(),
+    has_meetings_before(sides, meetings, sides.size),
+    0 <= index < sides.size
+  decreases index
+  claim sides[index] is not :equal, sides[index] == sides[0]
+
+  if index > 0 { side_never_changes(sides, meetings, index - 1) }
+}

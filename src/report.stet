@@ -28,6 +28,12 @@ pub fn answer(curve: Curve, load: Fraction) -> List<Text> {
 
 // A curve that never meets the load is on one side of it throughout, so any point tells which.
 fn why_none(curve: Curve, load: Fraction) -> Str {
+  spec is_below = equilibria.is_below_throughout(curve, load.value())
+  spec is_above = equilibria.is_above_throughout(curve, load.value())
+  proved require is_below or is_above
+  claim if is_below { result == "cooling is below the load on the whole curve" }
+  claim if is_above { result == "cooling is above the load on the whole curve" }
+
   if curve.points[0].cooling.compare(load) is :less {
     "cooling is below the load on the whole curve"
   } else {
