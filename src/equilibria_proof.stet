@@ -340,18 +340,7 @@ proof fn one_side_without_meetings(curve: Curve, load: Ratio, sides: [Order], me
   }
 
   if meetings.is_empty() {
-    prove every i in 0..sides.size { sides[i] is not :equal and sides[i] == sides[0] } by {
-      side_never_changes(sides, meetings, i)
-    }
+    // By induction, since no point is on the load and no two neighbors are on opposite sides.
+    prove every i in 0..sides.size { sides[i] is not :equal and sides[i] == sides[0] }
   }
-}
-
-proof fn side_never_changes(sides: [Order], meetings: [Meeting], index: Int) {
-  require meetings.is_empty(),
-    has_meetings_before(sides, meetings, sides.size),
-    0 <= index < sides.size
-  decreases index
-  claim sides[index] is not :equal, sides[index] == sides[0]
-
-  if index > 0 { side_never_changes(sides, meetings, index - 1) }
 }

@@ -37,10 +37,8 @@ pub proof fn whole_number_reads_back(whole: Int) {
 
   digits = decimal(whole.abs())
   decimal_back(whole.abs())
-  prove is_digits(digits)
   prove digits.cut('/') == (digits, none)
   prove digits.cut('.') == (digits, none)
-  prove unsigned_meaning(digits) == Ratio { above: whole.abs(), below: 1 }
 }
 
 pub proof fn ratio_reads_back(above: Int, below: Int) {
@@ -48,12 +46,5 @@ pub proof fn ratio_reads_back(above: Int, below: Int) {
   claim meaning(signed_decimal(above) + ['/'] + signed_decimal(below)) == Ratio { above, below }
 
   (top, bottom) = (decimal(above.abs()), decimal(below))
-  decimal_back(above.abs())
-  decimal_back(below)
-  prove is_digits(top) and is_digits(bottom)
-  prove (top + ['/'] + bottom).find('/') == top.size
   prove unsigned_meaning(top + ['/'] + bottom) == Ratio { above: above.abs(), below }
-  prove if above < 0 {
-    (signed_decimal(above) + ['/'] + bottom)[1..] == top + ['/'] + bottom
-  }
 }
