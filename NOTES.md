@@ -4,6 +4,7 @@
 - **Is a flat stretch stable?** The spec says that an equilibrium is stable exactly when cooling rises there, so an interval is reported as not stable, even if cooling rises on both sides of it.
 - **What does "rises there" mean at one of the curve's own points?** We ask that cooling rises on both sides, so a peak or a dip that just touches the load is not stable. At either end of the curve, the one measured side decides, and nothing is assumed beyond it.
 - **Does an edit change the file?** The spec doesn't say. We save an edit when the engineer confirms it, since the tuning would otherwise be lost on leaving.
+- **May a pipe overwrite a change that was made elsewhere?** A pipe isn't shown the question, so its `y` does that with no visible warning. We leave it so, since the script said yes.
 
 ## Rules that must always hold
 1. Every temperature that I'm given has cooling exactly equal to my load, on the straight line between its two neighboring points.
@@ -16,12 +17,13 @@
 ## Other rules
 - A curve needs at least two points, and its file must exist and be UTF-8.
 - No number has a range or a limit on its digits. Temperature and duty are in the engineer's own units, and duty affects no answer.
+- The value after `~` is rounded to the nearest hundredth, and to the even one if it's halfway.
 - A load with no equilibrium is told whether cooling is above or below it on the whole curve.
 - After a rejection, a terminal offers to reopen the rejected text. If the file itself is rejected at the start and isn't mended, the program ends.
-- An edit that's declined is dropped. Ctrl-C or the end of the input at a question means no.
+- An edit that's declined is dropped. Ctrl-C or the end of the input at a question means no. On a dumb terminal, Ctrl-C ends the program instead, and the edit isn't saved.
 - If the editor exits with an error, the previous curve stays, and the message says where any changes were left.
 - A confirmed curve that can't be saved is still used, and the next `edit` offers to save it again.
-- `edit` opens the curve in use, and doesn't reread the file. If the file was changed elsewhere, the question says that a yes will overwrite that.
+- `edit` opens the curve in use, and doesn't reread the file. If the file was changed elsewhere, the question says that a yes will overwrite that. If it was deleted, a yes makes it again.
 - In a pipe, `edit` still runs the editor, which shares the input. If the curve was changed and is valid, the lines that follow are read as the answer until one is y or n.
 - History lasts for one session. A paste of several lines is answered line by line.
 - The exit code is 1 if there's no valid curve to start with, or if anything was refused or failed in a piped session. It's 2 for a wrong command line or a file that can't be read.

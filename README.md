@@ -26,16 +26,37 @@ Type `edit` to change the curve again, `help` for a reminder, and `quit` or Ctrl
 
 ## What's proved
 
-For any curve and load, with numbers of any size:
+These hold for any curve and load, with numbers of any size. They rely on the claims of Stet's libraries, and say nothing of a run that panics or runs out of memory.
+
+**Reading**
+- A number is read as exactly the value that's written, and any other word is refused.
+- A text is accepted as a curve exactly when it lists two or more points, each as three numbers, and their temperatures strictly increase. The curve then has just those points, in that order.
+
+**Finding the equilibria**
 - Every temperature that's found, including each one in an interval, has cooling exactly equal to the load.
 - Every temperature on the curve whose cooling equals the load is found.
 - An equilibrium is counted as stable exactly when cooling rises on each segment that it lies on.
 - The equilibria are in order with a gap between any two, so none is repeated and no flat stretch is split.
-- A list of points becomes a curve exactly when there are two or more and their temperatures strictly increase.
-- The curve in use always has strictly increasing temperatures. It's replaced, and its file is written, only after the question about that came back as yes.
 
-Each time a fraction is reduced for printing, it's checked to keep its value.
+**Printing the answer**
+- An answer is for the load that was just typed, on the curve in use. It's a heading and a line for each equilibrium, and nothing else.
+- The heading has their count, and has the warning exactly when there are several. If there's none, it rightly says which side of the load all of the curve's points are on.
+- Each line has its equilibrium's temperatures, and says "stable" or "not stable" as it was found to be.
+- A printed fraction has the exact value. That holds because each reduction is checked as the program runs, which panics if a common factor isn't one.
+
+**Replacing the curve**
+- The curve in use always has strictly increasing temperatures. It's the one that the file held at the start, or else the latest one that you accepted. That includes one that you mend at the start.
+- A curve is only accepted, and the file only written, after a yes to the question about replacing it. What's written is that curve's text, and a yes always leads to a try at saving it.
+- In a pipe or on a dumb terminal, the first line that says y, yes, n or no, in either case, decides the question. On any other terminal, the proof stops at Stet's prompt library: only its yes counts, and it's given no default.
+- If the file is seen to have been changed elsewhere, it's only overwritten after the question that says so. A pipe isn't shown any question.
 
 ## What's only tested
 
-Reading numbers, curve files and yes-or-no answers; the printed text, including lowest terms, the rounded values and the warning; the prompt and the editor; that a confirmed edit is the curve that's then used; and that the file keeps one whole curve through a crash, a failing disk or a second engineer's save. The equilibria are also compared with a model that walks along small curves, and the built program is run on 200,000 segments and on a load of 20,000 digits.
+- Which lines are commands, and that every other line that isn't blank is taken as a load.
+- The keys at a terminal, including that y and n mean yes and no there, and history and pasting.
+- That the editor is given the curve in use, and that what it saves is the curve that you're asked about.
+- That fractions are in lowest terms, the rounded values after `~`, and whether cooling "falls", "peaks" or "dips" at a point that isn't stable.
+- The other messages, the line numbers in a rejection, and the exit codes.
+- That a save reaches the file that you named, and that it keeps one whole curve through a crash, a failing disk or a second engineer's save.
+
+The equilibria are also compared with a model that walks along small curves, and whole sessions with a model of the curve in use and its file. The built program is run on 200,000 segments and on a load of 20,000 digits.
