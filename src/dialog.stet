@@ -51,6 +51,11 @@ spec fn was_told_yes() -> Bool {
 pub fn Dialog.confirm(edit self, question: Str) -> Bool {
   claim if succeeds and result { last prompt.confirm returned true or was_told_yes() }
 
+  // Where the prompt isn't drawn, the plain answer decides.
+  claim if succeeds and not prompt.confirm called {
+    Dialog.confirm_plainly called and result == was_told_yes()
+  }
+
   // The question is only put once, and Enter by itself is no answer to it.
   claim before prompt.confirm(asked, default) {
     asked == question and default is none and not prompt.confirm called
