@@ -129,6 +129,13 @@ fn press(tool: HostProcess, keys: Str, expected: Str) {
   expect screen(tool).last_bytes(expected.size) == expected
 }
 
+// Like `press`, but doesn't take an earlier step's output for this one's.
+fn press_afresh(tool: HostProcess, keys: Str, expected: Str) {
+  tool.type_text(keys)
+  wait(1s)
+  press(tool, "", expected)
+}
+
 test "a terminal has history, Ctrl-C drops a line, and Ctrl-D leaves" with scenarios {
   with_tool(() => {
     tool = start_command("fan.curve", has_terminal: true)
@@ -287,6 +294,23 @@ test "at a terminal, a rejected edit can be mended, and Ctrl-C declines one" wit
   })
 }
 
+test "a rejected edit isn't lost if the editor then fails" with scenarios {
+  with_tool(() => {
+    write_file("typed", unordered)
+    tool = start_command("fan.curve", has_terminal: true)
+    press(tool, "", "Mend it in the editor? [y/n]")
+    write_file("abort", "")
+    press_afresh(tool, "y\r", "Mend it in the editor? [y/n]")
+    expect screen(tool).contains("the editor exited with code 1")
+
+    remove_file("abort")
+    remove_file("shown")
+    write_file("typed", steep)
+    press(tool, "y\r", "{question} [y/n]")
+    expect read_file("shown") == unordered
+  })
+}
+
 test "two engineers don't overwrite each other's curves unasked" with scenarios {
   with_tool(() => {
     first = start_command("fan.curve", has_terminal: true)
@@ -414,13 +438,6 @@ type Steps = List<Step> where it.size <= 6
 
 // What a session should have, by the rules in NOTES.md. `known` is what it last read or saved.
 type Model { in_use: Sample = :gentle, known: Sample = :gentle, file: Sample? = some(:gentle) }
-
-// Like `press`, but doesn't take an earlier step's output for this one's.
-fn press_afresh(tool: HostProcess, keys: Str, expected: Str) {
-  tool.type_text(keys)
-  wait(1s)
-  press(tool, "", expected)
-}
 
 fn Model.save_elsewhere(edit self, sample: Sample) {
   write_file("fan.curve", sample.text)
