@@ -122,6 +122,11 @@ fn wants_to_replace(has_other_changes: Bool, edit engineer: Dialog) -> Bool {
 
 // Runs the editor until it gives a valid curve. Returns none if it fails or the engineer gives up.
 fn revise(text: Str, edit engineer: Dialog) -> Version? {
+  // Once the editor has saved some work, only the engineer can give it up.
+  claim if succeeds and result is none {
+    user.any_editor never returned :saved(_) or last wants_to_mend returned false
+  }
+
   var draft: Text = text
   loop {
     draft = try run_editor(draft, edit engineer)
@@ -145,6 +150,8 @@ fn validate(text: Str, edit engineer: Dialog) -> Version? {
 }
 
 fn run_editor(text: Str, edit engineer: Dialog) -> Text? {
+  claim if result is none { user.any_editor never returned :saved(_) }
+
   outcome = user.any_editor(text, io.temp_folder(), ".curve") catch e {
     engineer.complain("the curve couldn't be edited: {e}")
     return none
