@@ -120,18 +120,19 @@ fn wants_to_replace(has_other_changes: Bool, edit engineer: Dialog) -> Bool {
   )
 }
 
-// Runs the editor until it gives a valid curve. Returns none if it fails or the engineer gives up.
+// Runs the editor until it gives a valid curve. Returns none if its first run fails, or if the
+// engineer gives up.
 fn revise(text: Str, edit engineer: Dialog) -> Version? {
   // Once the editor has saved some work, only the engineer can give it up.
   claim if succeeds and result is none {
     user.any_editor never returned :saved(_) or last wants_to_mend returned false
   }
 
-  var draft: Text = text
+  var draft = try run_editor(text, edit engineer)
   loop {
-    draft = try run_editor(draft, edit engineer)
     if validate(draft, edit engineer) is some(version) { return version }
     if not wants_to_mend(edit engineer) { return none }
+    if run_editor(draft, edit engineer) is some(mended) { draft = mended }
   }
 }
 
