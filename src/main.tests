@@ -23,11 +23,13 @@ const replaced = "The edited curve is in use.\n"
 const kept = "The previous curve stays in use.\n"
 
 // The fake editor copies what it's shown to the file `shown`, and writes what's in `typed`, if
-// there's such a file. It exits with 1 if there's a file `abort`, or if the disk fails.
+// there's such a file. It prints what's in `drawn`, if there's such a file. It exits with 1 if
+// there's a file `abort`, or if the disk fails.
 fn fake_editor(_program: Str) -> u8 {
   {
     draft = system.any_path(Env.get("APP_FILE") else panic("std names the draft in APP_FILE"))
     io.copy_file(draft, "shown")
+    if io.exists("drawn") { Console.print(io.read_text("drawn")) }
     if io.exists("typed") { io.copy_file("typed", draft) }
     io.remove("typed")
     u8(if io.exists("abort") { 1 } else { 0 })
@@ -373,6 +375,18 @@ test "a terminal session begins in the editor, and a piped one doesn't" with sce
     expect read_file("shown") == gentle
     press(tool, "y\r", "{replaced}{help}\nload>")
     press(tool, "100\r", "{steep_answer}load>")
+  })
+}
+
+test "the editor draws on the terminal, even if the answers go to a file" with scenarios {
+  with_tool(() => {
+    write_file("drawn", "-- INSERT --")
+    write_file("typed", steep)
+    tool = start_command("fan.curve", has_piped_output: true, has_terminal: true)
+    press(tool, "", "-- INSERT --\n{question} [y/n]")
+    press(tool, "y\r", "load>")
+    press(tool, "100\r", "load> 100\nload>")
+    expect tool.stdout() == "{replaced}{help}\n{steep_answer}"
   })
 }
 
