@@ -1,6 +1,7 @@
 // Holds the curve that's in use, and replaces it with what the engineer writes in their editor.
 import exec
 import io
+import terminal
 import user
 import ./curve as curves { Curve }
 import ./curve_file { CurveFile }
@@ -153,7 +154,7 @@ fn validate(text: Str, edit engineer: Dialog) -> Version? {
 fn run_editor(text: Str, edit engineer: Dialog) -> Text? {
   claim if result is none { user.any_editor never returned :saved(_) }
 
-  outcome = user.any_editor(text, io.temp_folder(), ".curve") catch e {
+  outcome = show_editor(text) catch e {
     engineer.complain("the curve couldn't be edited: {e}")
     return none
   }
@@ -167,6 +168,16 @@ fn run_editor(text: Str, edit engineer: Dialog) -> Text? {
 
   none
 }
+
+// An engineer at a terminal has to see the editor, even if the answers are going to a file.
+fn show_editor(text: Str) -> user.EditResult {
+  if not dialog.is_interactive() { return start_editor(text) }
+  terminal.take_over_output(() => start_editor(text)) catch terminal.NoTerminal(_) {
+    start_editor(text)
+  }
+}
+
+fn start_editor(text: Str) -> user.EditResult { user.any_editor(text, io.temp_folder(), ".curve") }
 
 fn describe_failure(status: exec.ExitStatus) -> Text {
   if status is :exited(code) {
