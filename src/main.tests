@@ -335,6 +335,25 @@ test "two engineers don't overwrite each other's curves unasked" with scenarios 
   })
 }
 
+test "a script's yes doesn't overwrite a change that was made elsewhere" with scenarios {
+  with_tool(() => {
+    (first, second) = (start_command("fan.curve"), start_command("fan.curve"))
+    (first_curve, second_curve) = (gentle + "# First.\n", steep + "# Second.\n")
+    wait(1s)
+    for (script, text) in [(first, first_curve), (second, second_curve)] {
+      write_file("typed", text)
+      script.type_text("edit\ny\n100\nquit\n")
+      _ = script.wait_for_exit(5s)
+    }
+
+    expect read_file("fan.curve") == first_curve
+    expect first.exit_code() == 0 and second.exit_code() == 1
+    expect second.stdout() == replaced + steep_answer
+    expect second.stderr()
+      == "fan-curve: the curve wasn't saved, since the file was changed elsewhere\n"
+  })
+}
+
 test "a curve that can't be saved is still used, and can be saved later" with scenarios {
   with_tool(() => {
     tool = start_command("fan.curve", has_terminal: true)
