@@ -87,10 +87,13 @@ fn offer(edited: Version, edit file: CurveFile, edit engineer: Dialog) -> Bool {
   claim if succeeds { result == (last wants_to_replace returned true) }
   claim if succeeds and result { CurveFile.save called }
 
-  // A change that was made elsewhere is only overwritten if the question said so.
+  // A change that was made elsewhere is only overwritten if the question said so, and an engineer
+  // was there to read it.
   claim before CurveFile.save(_, seen, _) {
     if seen.bytes is some(bytes) and bytes != (old file).known.bytes {
-      last wants_to_replace(has_other_changes, _) returned true and has_other_changes
+      last wants_to_replace(has_other_changes, _) returned true
+        and has_other_changes
+        and last dialog.is_interactive returned true
     }
   }
 
