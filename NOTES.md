@@ -4,7 +4,7 @@
 - **Is a flat stretch stable?** The spec says that an equilibrium is stable exactly when cooling rises there, so an interval is reported as not stable, even if cooling rises on both sides of it.
 - **What does "rises there" mean at one of the curve's own points?** We ask that cooling rises on both sides, so a peak or a dip that just touches the load is not stable. At either end of the curve, the one measured side decides, and nothing is assumed beyond it.
 - **Does an edit change the file?** The spec doesn't say. We save an edit when the engineer confirms it, since the tuning would otherwise be lost on leaving.
-- **May a pipe overwrite a change that was made elsewhere?** A pipe isn't shown the question, so its `y` does that with no visible warning. We leave it so, since the script said yes.
+- **May a pipe overwrite a change that was made elsewhere?** We say no, since a pipe isn't shown the question that warns of it. Its `y` puts the curve in use, but the file is left alone, with a message and exit code 1.
 
 ## Rules that must always hold
 1. Every temperature that I'm given has cooling exactly equal to my load, on the straight line between its two neighboring points.
@@ -13,6 +13,7 @@
 4. No equilibrium is listed twice, and my load is flagged exactly when it has several separate ones.
 5. A curve whose temperatures don't strictly increase is never used, and my previous curve stays in use.
 6. My curve and its file are replaced only after I say yes.
+7. A change that was made to the file elsewhere is only overwritten after I'm asked about it at a terminal.
 
 ## Other rules
 - A curve needs at least two points, and its file must exist and be UTF-8.

@@ -46,9 +46,9 @@ These hold for any curve and load, with numbers of any size. They rely on the cl
 
 **Replacing the curve**
 - The curve in use always has strictly increasing temperatures. It's the one that the file held at the start, or else the latest one that you accepted. That includes one that you mend at the start.
-- A curve is only accepted, and the file only written, after a yes to the question about replacing it. What's written is that curve's text, and a yes always leads to a try at saving it.
+- A curve is only accepted, and the file only written, after a yes to the question about replacing it. What's written is that curve's text, and a yes leads to a try at saving it, with the one exception below.
 - In a pipe or on a dumb terminal, the first line that says y, yes, n or no, in either case, decides the question. On any other terminal, the proof stops at Stet's prompt library: only its yes counts, and it's given no default.
-- If the file is seen to have been changed elsewhere, it's only overwritten after the question that says so. A pipe isn't shown any question.
+- If the file is seen to have been changed elsewhere, it's only overwritten at a terminal, after the question that says so. A piped session leaves it alone.
 
 ## What's only tested
 

@@ -82,10 +82,15 @@ fn offer(edited: Version, edit file: CurveFile, edit engineer: Dialog) -> Bool {
     text == edited.text and last wants_to_replace returned true
   }
 
-  // The answer decides, and a yes is always followed by a try at saving.
+  // The answer decides. A yes is followed by a try at saving, unless it's a script's and the file
+  // was changed elsewhere.
   claim wants_to_replace.calls.size <= 1
   claim if succeeds { result == (last wants_to_replace returned true) }
-  claim if succeeds and result { CurveFile.save called }
+  claim if succeeds and result {
+    CurveFile.save called
+      or (last CurveFile.has_other_changes returned true
+        and last dialog.is_interactive returned false)
+  }
 
   // A change that was made elsewhere is only overwritten if the question said so, and an engineer
   // was there to read it.
@@ -98,7 +103,15 @@ fn offer(edited: Version, edit file: CurveFile, edit engineer: Dialog) -> Bool {
   }
 
   seen = file.look()
-  if not wants_to_replace(file.has_other_changes(seen), edit engineer) { return false }
+  is_changed = file.has_other_changes(seen)
+  if not wants_to_replace(is_changed, edit engineer) { return false }
+
+  // A script's yes was written without knowing of the change.
+  if is_changed and not dialog.is_interactive() {
+    engineer.complain("the curve wasn't saved, since the file was changed elsewhere")
+    return true
+  }
+
   file.save(seen, edited.text) catch e {
     engineer.complain("the curve couldn't be saved, so type edit to try again: {e}")
   }
