@@ -9,6 +9,12 @@ pub fn CurveFile.read(path: Path) -> CurveFile { CurveFile { path, known: io.rea
 
 // Returns what the file holds now. If it can't be read, a save will find that too and report it.
 pub fn CurveFile.look(self) -> Snapshot {
+  // Nothing is read that was found to be a pipe, a device or a folder.
+  claim never uses files except [io.stat, file_changes.snapshot]
+  claim before file_changes.snapshot(source, _) {
+    last io.stat(source) returned found and if found is some(stat) { stat.kind is :file }
+  }
+
   file_changes.snapshot(@path) catch _ { Snapshot { bytes: copy @known.bytes } }
 }
 

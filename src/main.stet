@@ -15,6 +15,10 @@ import ./workbench { Workbench }
 claim never uses files except [files.read, user.any_editor, CurveFile.save]
 claim never uses CurveFile.save except [workbench.offer]
 
+// After the start, the curve's path is only read by a look or a save, which don't wait on a pipe.
+claim never uses files except [CurveFile.read, CurveFile.look, CurveFile.save, user.any_editor]
+claim never uses CurveFile.read except [Workbench.open]
+
 // No load is answered, and no edit is offered, except where the claims below see it.
 claim never uses report.answer except [answer_load]
 claim never uses answer_load except [answer_lines]
