@@ -23,7 +23,7 @@
 - After a rejection, a terminal offers to reopen the rejected text. If the file itself is rejected at the start and isn't mended, the program ends.
 - An edit that's declined is dropped. Ctrl-C or the end of the input at a question means no. On a dumb terminal, Ctrl-C ends the program instead, and the edit isn't saved.
 - If the editor exits with an error, the previous curve stays, and the message says where any changes were left. If that happens while a rejected edit is being mended, that edit is kept, and the engineer is asked again whether to mend it.
-- A confirmed curve that can't be saved is still used, and the next `edit` offers to save it again.
+- A confirmed curve that can't be saved is still used, and the next `edit` offers to save it again. A curve that was read from a pipe or a device can be edited, but never saved.
 - `edit` opens the curve in use, and doesn't reread the file. If the file was changed elsewhere, the question says that a yes will overwrite that. If it was deleted, a yes makes it again.
 - In a pipe, `edit` still runs the editor, which shares the input. If the curve was changed and is valid, the lines that follow are read as the answer until one is y or n.
 - History lasts for one session. A paste of several lines is answered line by line.

@@ -15,7 +15,13 @@ pub fn CurveFile.look(self) -> Snapshot {
     last io.stat(source) returned found and if found is some(stat) { stat.kind is :file }
   }
 
-  file_changes.snapshot(@path) catch _ { Snapshot { bytes: copy @known.bytes } }
+  reread(@path) catch _ { Snapshot { bytes: copy @known.bytes } }
+}
+
+// Reading a pipe or a terminal again could wait forever, and wouldn't give the curve.
+fn reread(path: Path) -> Snapshot {
+  if io.stat(path) is some(stat) and stat.kind is not :file { fail io.error(path, :not_file) }
+  file_changes.snapshot(path)
 }
 
 // True if saving over these contents would undo a change that was made elsewhere.

@@ -21,5 +21,5 @@ printf "$curve" | edit_curve /dev/fd/3 'the path or the operation is invalid' 3<
 
 mkfifo named
 printf "$curve" > named &
-edit_curve named "it isn't a regular file"
+edit_curve named "it's a pipe, a socket or a device that can't be used here"
 test -p named
