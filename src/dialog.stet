@@ -76,6 +76,11 @@ pub fn Dialog.confirm(edit self, question: Str) -> Bool {
 fn Dialog.confirm_plainly(edit self, question: Str) -> Bool {
   claim if succeeds { result == was_told_yes() }
 
+  // Only a no, or the end of the input, is taken for no.
+  claim if succeeds and not result {
+    last io.read_stdin_line returned reply and if reply is some(line) { is_no(line.utf8_lossy()) }
+  }
+
   // The first answer counts, so a later yes can't overrule a no.
   claim before io.read_stdin_line(_) {
     not any io.read_stdin_line(_) returned some(line) {
