@@ -44,6 +44,8 @@ fn mend(take file: CurveFile, edit engineer: Dialog) -> Workbench? {
     if result is some(bench) { was_accepted(bench.in_use) } else { offer never returned true }
   }
 
+  claim before offer(edited, _, _) { last revise returned some(revised) and edited == revised }
+
   if not wants_to_mend(edit engineer) { return none }
   in_use = try revise(file.known, edit engineer)
   if offer(in_use, edit file, edit engineer) { Workbench { file, in_use } } else { none }
@@ -56,6 +58,14 @@ pub fn Workbench.edit_curve(edit self, edit engineer: Dialog) {
   // If they do, the curve in use is the one that they were asked about.
   claim if succeeds {
     if offer returned true { was_accepted(@in_use) } else { @in_use == old @in_use }
+  }
+
+  // The editor starts from the curve in use, and any other curve that it gives is offered.
+  claim before revise(text, _) { text == (old self).in_use.text }
+  claim before offer(edited, _, _) { last revise returned some(revised) and edited == revised }
+  claim if succeeds {
+    last revise returned revised
+      and (revised is none or revised?.text == old @in_use.text or offer called)
   }
 
   // A rejected edit is never offered.
@@ -137,9 +147,17 @@ fn wants_to_replace(has_other_changes: Bool, edit engineer: Dialog) -> Bool {
   )
 }
 
+spec fn was_saved_by_editor(text: Str) -> Bool {
+  any user.any_editor(_, _, _) returned :saved(saved) { saved == text }
+}
+
 // Runs the editor until it gives a valid curve. Returns none if its first run fails, or if the
 // engineer gives up.
 fn revise(text: Str, edit engineer: Dialog) -> Version? {
+  // The editor only sees this text or its own work, and the curve is one that it saved.
+  claim before user.any_editor(shown, _, _) { shown == text or was_saved_by_editor(shown) }
+  claim if succeeds and result is some(version) { was_saved_by_editor(version.text) }
+
   // Once the editor has saved some work, only the engineer can give it up.
   claim if succeeds and result is none {
     user.any_editor never returned :saved(_) or last wants_to_mend returned false
@@ -147,6 +165,8 @@ fn revise(text: Str, edit engineer: Dialog) -> Version? {
 
   var draft = try run_editor(text, edit engineer)
   loop {
+    invariant was_saved_by_editor(draft)
+
     if validate(draft, edit engineer) is some(version) { return version }
     if not wants_to_mend(edit engineer) { return none }
     if run_editor(draft, edit engineer) is some(mended) { draft = mended }
