@@ -5,6 +5,11 @@
 - **What does "rises there" mean at one of the curve's own points?** We ask that cooling rises on both sides, so a peak or a dip that just touches the load is not stable. At either end of the curve, the one measured side decides, and nothing is assumed beyond it.
 - **Does an edit change the file?** The spec doesn't say. We save an edit when the engineer confirms it, since the tuning would otherwise be lost on leaving.
 - **May a pipe overwrite a change that was made elsewhere?** We say no, since a pipe isn't shown the question that warns of it. Its `y` puts the curve in use, but the file is left alone, with a message and exit code 1.
+- **Should a pipe's editor share its input?** It does, so that a script can drive `ed`. But an editor that reads on can swallow the loads that follow, and if it exits with 0, nothing says so. It could be given no input instead.
+- **Should an edit that isn't UTF-8 be rejected?** Each bad byte becomes U+FFFD, so a Latin-1 degree sign in a comment is saved as that, with no warning. In a number it's rejected.
+- **Does a lone CR end a line?** Only LF and CR LF do. So in a file that mixes them, points that follow a comment and a lone CR are part of that comment.
+- **Should an edit that changes nothing offer to restore the file?** It asks nothing, even if the file has been deleted or changed elsewhere.
+- **Who may read a deleted file that a yes makes again?** Only the engineer (mode 600), in case it was private. It could follow their umask instead.
 
 ## Rules that must always hold
 1. Every temperature that I'm given has cooling exactly equal to my load, on the straight line between its two neighboring points.
@@ -16,7 +21,7 @@
 7. A change that was made to the file elsewhere is only overwritten after I'm asked about it at a terminal.
 
 ## Other rules
-- A curve needs at least two points, and its file must exist and be UTF-8.
+- A curve needs at least two points, and its file must exist and be UTF-8. A link inside /tmp or `TMPDIR` that leads out of that folder is refused.
 - No number has a range or a limit on its digits. Temperature and duty are in the engineer's own units, and duty affects no answer.
 - The value after `~` is rounded to the nearest hundredth, and to the even one if it's halfway.
 - A load with no equilibrium is told whether cooling is above or below it on the whole curve.
@@ -27,4 +32,4 @@
 - `edit` opens the curve in use, and doesn't reread the file. If the file was changed elsewhere, the question says that a yes will overwrite that. If it was deleted, a yes makes it again.
 - In a pipe, `edit` still runs the editor, which shares the input. If the curve was changed and is valid, the lines that follow are read as the answer until one is y or n.
 - History lasts for one session. A paste of several lines is answered line by line.
-- The exit code is 1 if there's no valid curve to start with, or if anything was refused or failed in a piped session. It's 2 for a wrong command line or a file that can't be read.
+- The exit code is 1 if there's no valid curve to start with, or if anything was refused or failed in a piped session. It's 2 for a wrong command line or a file or input that can't be read, and 101 if the answers can't be written.

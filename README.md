@@ -53,10 +53,12 @@ These hold for any curve and load, with numbers of any size. They rely on the cl
 
 ## What's only tested
 
-- Which lines are commands, and that every other line that isn't blank is taken as a load.
+- That each line arrives as you typed or piped it, which lines are commands, and that every other line that isn't blank is taken as a load.
 - The keys at a terminal, including that y and n mean yes and no there, and history and pasting.
+- That the questions and the editor appear on your terminal, even if the answers go to a file.
 - That fractions are in lowest terms, the rounded values after `~`, and whether cooling "falls", "peaks" or "dips" at a point that isn't stable.
 - The other messages, the line numbers in a rejection, and the exit codes.
+- That a change made elsewhere is seen. One that another program makes in the instant of a save can be missed.
 - That a save reaches the file that you named, and that it keeps one whole curve through a crash, a failing disk or a second engineer's save.
 
 The equilibria are also compared with a model that walks along small curves, and whole sessions with a model of the curve in use and its file. The built program is run on 200,000 segments and on a load of 20,000 digits.
