@@ -80,6 +80,79 @@ test "the example curve's dip, peak and flat stretch aren't called stable" with 
   })
 }
 
+test "a point isn't hidden by a comment that ends in a lone CR" with scenarios {
+  with_tool(() => {
+    write_file("fan.curve", "20 20 40\n35 40 130\n# stall\r45 60 100\n50 70 160\n")
+    expect run_command("fan.curve", input: "110\n") == CommandResult {
+      stdout: """
+        110 W: 3 equilibria, WARNING: the cabinet could hunt between them
+          95/3 (~31.67): stable, cooling rises
+          125/3 (~41.67): not stable, cooling falls
+          275/6 (~45.83): stable, cooling rises
+
+        """,
+    }
+
+    write_file("fan.curve", "# head\r20 20 40\n30 40 100\n40 50 200\n")
+    expect run_command("fan.curve", input: "50\n")
+      == CommandResult { stdout: "50 W: 1 equilibrium\n  65/3 (~21.67): stable, cooling rises\n" }
+
+    write_file("fan.curve", "# cabinet\r20 20 40 # idle\r30 40 100\r\r40 50 100\r50 60 200\r")
+    expect run_command("fan.curve", input: "70\n100\n201\n") == CommandResult {
+      stdout: """
+        70 W: 1 equilibrium
+          25: stable, cooling rises
+        100 W: 1 equilibrium
+          30 to 40: not stable, cooling is flat
+        201 W: no equilibrium, cooling is below the load on the whole curve
+
+        """,
+    }
+  })
+}
+
+test "a rejection counts each LF, CR LF and lone CR as one line" with scenarios {
+  with_tool(() => {
+    (text, why) = each(
+      (
+        "20 20 40\r\n# note\r20 30 90\n30 40 100\n",
+        "line 3: the temperature must be higher than the one on line 1",
+      ),
+      (
+        "20 20 40\r\r\n30 40 100\n\r25 50 200\r\n",
+        "line 5: the temperature must be higher than the one on line 3",
+      ),
+      (
+        "10 10 20\n20 20\r40\n30 40 100\n",
+        "line 2: expected three numbers: temperature, duty and cooling",
+      ),
+    )
+    write_file("fan.curve", text)
+    expect run_command("fan.curve", input: "50\n")
+      == CommandResult { exit_code: 1, stderr: "fan-curve: the curve is rejected: {why}\n" }
+  })
+}
+
+test "an edit may mix its line endings, and is saved with them" with scenarios {
+  with_tool(() => {
+    mixed = "# Tuned.\r20 0 0\r\n\n60 100 400\r"
+    write_file("typed", mixed)
+    expect run_command("fan.curve", input: "edit\ny\n100\n")
+      == CommandResult { stdout: replaced + steep_answer }
+    expect read_file("fan.curve") == mixed
+  })
+}
+
+test "a lone CR doesn't end a piped load" with scenarios {
+  with_tool(() => {
+    expect run_command("fan.curve", input: "50\r70\n100\n") == CommandResult {
+      exit_code: 1,
+      stdout: gentle_answer,
+      stderr: "fan-curve: \"50\\x0d70\" isn't a heat load or a command. Type help to see them.\n",
+    }
+  })
+}
+
 test "a bad line is reported safely, and the next is still answered" with scenarios {
   with_tool(() => {
     expect run_command("fan.curve", input: "hot\u{1b}[2J\n100\n") == CommandResult {
