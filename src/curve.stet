@@ -2,6 +2,7 @@
 import ./exact { Ratio }
 import ./fraction { Fraction }
 import ./numerals
+import ./text_lines { filled_lines }
 
 // `cooling` is in watts. The duty is part of the measurement, and no answer depends on it.
 pub data Point { temperature: Fraction, duty: Fraction, cooling: Fraction }
@@ -67,8 +68,12 @@ pub Rejection is Shown {
 }
 
 // What the lines hold before their comments, where that isn't blank.
-spec fn rows_of(lines: [Str]) -> [[u8]] {
-  lines.filter(line => not line.cut('#').0.is_blank()).map(line => line.bytes.cut('#').0)
+spec fn rows_of(lines: [[u8]]) -> [[u8]] {
+  lines.filter(line => not is_blank(line.cut('#').0)).map(line => line.cut('#').0)
+}
+
+spec fn is_blank(text: [u8]) -> Bool {
+  every n in utf8_chars(text) { is_blank_char(n) }
 }
 
 spec fn numbers_in(row: [u8]) -> [Ratio?] { row.word_list().map(word => numerals.meaning(word)) }
@@ -92,7 +97,7 @@ spec fn is_cooler_row(one: [u8], other: [u8]) -> Bool {
 // True if the curve has a point for each row of the text, with none dropped, moved or misread.
 pub spec fn Curve.is_read_from(self, text: Str) -> Bool {
   opaque
-  rows = rows_of(text.trim_prefix("\u{feff}").lines())
+  rows = rows_of(filled_lines(text))
   @points.size == rows.size and every i in 0..rows.size { is_written_as(@points[i], rows[i]) }
 }
 
@@ -101,7 +106,7 @@ pub fn parse(text: Str) -> Curve {
   claim if succeeds { result.is_read_from(text) }
 
   // A text is accepted exactly when its rows are two or more points, each warmer than the last.
-  spec rows = rows_of(text.trim_prefix("\u{feff}").lines())
+  spec rows = rows_of(filled_lines(text))
   claim succeeds
     == (rows.size >= 2
       and (every row in rows { is_a_point(row) })
@@ -110,7 +115,7 @@ pub fn parse(text: Str) -> Curve {
   lines = text.trim_prefix("\u{feff}").lines()
   var points = List<Point>(), line_numbers = List<Int>()
   for index, line in lines {
-    spec done = rows_of(lines[..index])
+    spec done = rows_of(lines[..index].map(each => each.bytes))
 
     invariant points.size == done.size
     invariant every i in 0..done.size { is_written_as(points[i], done[i]) }

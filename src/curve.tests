@@ -8,6 +8,41 @@ test "each line is a point, apart from comments and blank lines" {
   expect columns(text) == ["-5 0 -3/2", "81/4 30 100/3", "70 99 400"]
 }
 
+table Ending | text: Str {
+  lf         | "\n"
+  cr_lf      | "\r\n"
+  cr         | "\r"
+}
+
+type Content = point | noted_point | note | blank
+
+test "every point is read, and every line is counted, however the lines end" (
+  lines: List<(Content, Ending)>,
+) {
+  var text = "-2 0 0\n-1 0 0\n", points: List<Text> = ["-2 0 0", "-1 0 0"], last_point_line = 2
+  for index, (content, ending) in lines {
+    point = "{index} 0 0"
+    text.add(match content {
+      :point => point
+      :noted_point => "{point} # idle"
+      :note => "# stall"
+      // With nothing between them, a CR and an LF would be one ending.
+      :blank => if text.ends_with("\r") and ending is :lf { " " } else { "" }
+    })
+
+    text.add(ending.text)
+    if content is :point | :noted_point {
+      points.push(point)
+      last_point_line = index + 3
+    }
+  }
+
+  expect columns(text) == points
+  expect parse("{text}-3 0 0") fails :not_warmer(line, previous_line)
+    and line == lines.size + 3
+    and previous_line == last_point_line
+}
+
 test "a rejection names the lines at fault" {
   expect parse("20 0 0\n# a note\n20.0 0 5") fails :not_warmer(3, 1)
   expect parse("20 0 0\n30 0 5\n\n25 0 9") fails :not_warmer(4, 2)
