@@ -7,7 +7,6 @@
 - **May a pipe overwrite a change that was made elsewhere?** We say no, since a pipe isn't shown the question that warns of it. Its `y` puts the curve in use, but the file is left alone, with a message and exit code 1.
 - **Should a pipe's editor share its input?** It does, so that a script can drive `ed`. But an editor that reads on can swallow the loads that follow, and if it exits with 0, nothing says so. It could be given no input instead.
 - **Should an edit that isn't UTF-8 be rejected?** Each bad byte becomes U+FFFD, so a Latin-1 degree sign in a comment is saved as that, with no warning. In a number it's rejected.
-- **Does a lone CR end a line?** Only LF and CR LF do. So in a file that mixes them, points that follow a comment and a lone CR are part of that comment.
 - **Should an edit that changes nothing offer to restore the file?** It asks nothing, even if the file has been deleted or changed elsewhere.
 - **Who may read a deleted file that a yes makes again?** Only the engineer (mode 600), in case it was private. It could follow their umask instead.
 
@@ -19,9 +18,11 @@
 5. A curve whose temperatures don't strictly increase is never used, and my previous curve stays in use.
 6. My curve and its file are replaced only after I say yes.
 7. A change that was made to the file elsewhere is only overwritten after I'm asked about it at a terminal.
+8. Every point that I write on a line of its own is in the curve, or the curve is rejected, however its lines end.
 
 ## Other rules
 - A curve needs at least two points, and its file must exist and be UTF-8. A link inside /tmp or `TMPDIR` that leads out of that folder is refused.
+- Only LF, CR LF and a lone CR end a curve's line, and a rejection's line numbers count each as one. A CR is never a space between numbers or part of a comment. A lone CR doesn't end a piped load.
 - No number has a range or a limit on its digits. Temperature and duty are in the engineer's own units, and duty affects no answer.
 - The value after `~` is rounded to the nearest hundredth, and to the even one if it's halfway.
 - A load with no equilibrium is told whether cooling is above or below it on the whole curve.

@@ -7,7 +7,7 @@ Finds every temperature at which a cabinet can settle for a given heat load, as 
     stet build -o out/fan-curve
     out/fan-curve stalling.curve
 
-A curve file has a point on each line: a temperature, the fan duty, and the cooling in watts. Temperatures must strictly increase. A number can be written as `40`, `-2.5` or `130/3`, and `#` starts a comment. [stalling.curve](stalling.curve) is an example.
+A curve file has a point on each line: a temperature, the fan duty, and the cooling in watts. Temperatures must strictly increase. A number can be written as `40`, `-2.5` or `130/3`, and `#` starts a comment. Lines may end in LF, CR LF or a lone CR, in any mix, and a saved curve keeps the endings that the editor gave it. [stalling.curve](stalling.curve) is an example.
 
 The curve opens in the editor that `VISUAL` or `EDITOR` names. If you change it, you're asked whether to replace the curve, which also saves it to the file. Then type heat loads in watts, and use the up arrow for earlier ones:
 
@@ -31,6 +31,7 @@ These hold for any curve and load, with numbers of any size. They rely on the cl
 **Reading**
 - A number is read as exactly the value that's written, and any other word is refused.
 - A text is accepted as a curve exactly when it lists two or more points, each as three numbers, and their temperatures strictly increase. The curve then has just those points, in that order.
+- That holds however its lines end: no point or comment runs on past a CR or an LF.
 
 **Finding the equilibria**
 - Every temperature that's found, including each one in an interval, has cooling exactly equal to the load.
@@ -58,7 +59,7 @@ These hold for any curve and load, with numbers of any size. They rely on the cl
 - That your latest rejected edit is kept until you decline to mend it.
 - That the questions and the editor appear on your terminal, even if the answers go to a file.
 - That fractions are in lowest terms, the rounded values after `~`, and whether cooling "falls", "peaks" or "dips" at a point that isn't stable.
-- The other messages, the line numbers in a rejection, and the exit codes.
+- The other messages, the line numbers in a rejection (where CR LF counts once), and the exit codes.
 - That a change made elsewhere is seen. One that another program makes in the instant of a save can be missed.
 - That a save reaches the file that you named, and that it keeps one whole curve through a crash, a failing disk or a second engineer's save.
 

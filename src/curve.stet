@@ -76,6 +76,10 @@ spec fn is_blank(text: [u8]) -> Bool {
   every n in utf8_chars(text) { is_blank_char(n) }
 }
 
+proof fn empty_lines_are_no_rows(lines: [[u8]]) {
+  claim rows_of(text_lines.non_empty(lines)) == rows_of(lines)
+}
+
 spec fn numbers_in(row: [u8]) -> [Ratio?] { row.word_list().map(word => numerals.meaning(word)) }
 
 spec fn is_written_as(point: Point, row: [u8]) -> Bool {
@@ -112,7 +116,8 @@ pub fn parse(text: Str) -> Curve {
       and (every row in rows { is_a_point(row) })
       and every i in 1..rows.size { is_cooler_row(rows[i - 1], rows[i]) })
 
-  lines = text.trim_prefix("\u{feff}").lines()
+  lines = text_lines.split(text)
+  proof empty_lines_are_no_rows(lines.map(each => each.bytes))
   var points = List<Point>(), line_numbers = List<Int>()
   for index, line in lines {
     spec done = rows_of(lines[..index].map(each => each.bytes))

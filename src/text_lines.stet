@@ -5,7 +5,39 @@ pub spec fn filled_lines(text: Str) -> [[u8]] { runs_in(unmarked(text)) }
 
 spec fn runs_in(text: [u8]) -> [[u8]] { non_empty(text.split_where(c => c is '\r' | '\n')) }
 
-spec fn non_empty(lines: [[u8]]) -> [[u8]] { lines.filter(line => line.size > 0) }
+pub spec fn non_empty(lines: [[u8]]) -> [[u8]] { lines.filter(line => line.size > 0) }
 
 // Drops a byte-order mark, and a second one that an editor may have put before it.
 fn unmarked(text: Str) -> Str { text.trim_prefix("\u{feff}").trim_prefix("\u{feff}") }
+
+const line_breaks = ascii_set("\r\n")
+
+// LF, CR LF and a lone CR each end one line. `Str.lines` would keep a lone CR inside its line.
+pub fn split(text: Str) -> List<Str> {
+  claim non_empty(result.map(line => line.bytes)) == filled_lines(text)
+
+  var lines = List<Str>(), rest = unmarked(text)
+  while rest.bytes.find_in(line_breaks) is some(end) {
+    invariant non_empty(lines.map(line => line.bytes)) + runs_in(rest) == filled_lines(text)
+
+    proof first_run_splits_off(rest, end)
+    prove if rest[end..].starts_with("\r\n") {
+      runs_in(rest[end + 1..]) == runs_in(rest[end + 2..])
+    } by {
+      first_run_splits_off(rest[end + 1..], 0)
+    }
+
+    lines.push(rest[..end])
+    rest = rest[end..].strip_prefix("\r\n") else rest[end + 1..]
+  }
+
+  prove runs_in(rest) == non_empty([rest.bytes])
+  lines.push(rest)
+  lines
+}
+
+proof fn first_run_splits_off(text: [u8], end: Int) {
+  require 0 <= end < text.size, text[end] is '\r' | '\n'
+  require every i in 0..end { text[i] is not '\r' | '\n' }
+  claim runs_in(text) == non_empty([text[..end]]) + runs_in(text[end + 1..])
+}
