@@ -328,6 +328,96 @@ test "a rejected edit leaves the previous curve in use" with scenarios {
   })
 }
 
+fn garbled_at(line: Int) -> Text {
+  "fan-curve: the curve is rejected: line {line}: it isn't UTF-8 text, or has U+FFFD in it\n"
+}
+
+// In Latin-1, a degree sign is the byte B0.
+fn with_latin_note(text: Str) -> List<u8> { concat([text, "# 20", [0xb0], "C\n"]) }
+
+const garbled_note = "# 20\u{fffd}C inlet\n"
+
+test "an edit with a bad byte or a new U+FFFD is rejected, at its first such line" with scenarios {
+  with_tool(() => {
+    (typed, line) = each(
+      (with_latin_note(steep), 4),
+      (concat([steep, garbled_note]), 4),
+      (with_latin_note("# Tuned.\r\r\n{garbled_note}{steep}"), 3),
+      (concat(["20 0 0\n60", [0xb0], " 100 400\n"]), 2),
+      (with_latin_note(unordered), 3),
+      (concat([steep, "# cut off ", [0xe2, 0x84]]), 4),
+    )
+    write_file("typed", typed)
+    expect run_command("fan.curve", input: "edit\n100\n")
+      == CommandResult { exit_code: 1, stdout: kept + gentle_answer, stderr: garbled_at(line) }
+    expect read_file("fan.curve") == gentle
+  })
+}
+
+test "a garbled edit is rejected again until it's mended" with scenarios {
+  with_tool(() => {
+    write_file("typed", with_latin_note(steep))
+    tool = start_command("fan.curve", has_terminal: true)
+    press(tool, "", "Mend it in the editor? [y/n]")
+    press_afresh(tool, "y\r", "Mend it in the editor? [y/n]")
+    expect screen(tool).count("line 4: it isn't UTF-8") == 2
+    expect read_file("fan.curve") == gentle
+
+    write_file("typed", "{steep}# 20°C\n")
+    press(tool, "y\r", "{question} [y/n]")
+    press(tool, "y\r", "load>")
+    expect read_file("fan.curve") == "{steep}# 20°C\n"
+  })
+}
+
+test "a file that has U+FFFD opens, and its other lines can be edited" with scenarios {
+  with_tool(() => {
+    write_file("fan.curve", "{garbled_note}20 20 40\n30 40 90\n")
+    write_file("typed", steep + garbled_note)
+    expect run_command("fan.curve", input: "50\nedit\ny\n100\n") == CommandResult {
+      stdout: "50 W: 1 equilibrium\n  22: stable, cooling rises\n{replaced}{steep_answer}",
+    }
+
+    write_file("typed", with_latin_note(steep + garbled_note))
+    expect run_command("fan.curve", input: "edit\n")
+      == CommandResult { exit_code: 1, stdout: kept, stderr: garbled_at(5) }
+    expect read_file("fan.curve") == steep + garbled_note
+  })
+}
+
+test "an edit is compared with the curve in use, even if that couldn't be saved" with scenarios {
+  with_tool(() => {
+    write_file("fan.curve", garbled_note + gentle)
+    write_file("typed", steep)
+    tool = start_command("fan.curve", has_terminal: true)
+    press(tool, "", "{question} [y/n]")
+    set_disk_fault(:full)
+    press(tool, "y\r", "load>")
+    set_disk_fault(:ok)
+    expect read_file("fan.curve") == garbled_note + gentle
+
+    write_file("typed", garbled_note + steep)
+    press(tool, "edit\r", "Mend it in the editor? [y/n]")
+    expect screen(tool).contains("line 1: it isn't UTF-8")
+  })
+}
+
+test "an edit that mends the file at the start is compared with the file" with scenarios {
+  with_tool(() => {
+    write_file("fan.curve", garbled_note + unordered)
+    write_file("typed", with_latin_note(garbled_note + steep))
+    tool = start_command("fan.curve", has_terminal: true)
+    press(tool, "", "Mend it in the editor? [y/n]")
+    press_afresh(tool, "y\r", "Mend it in the editor? [y/n]")
+    expect screen(tool).contains("line 5: it isn't UTF-8")
+
+    write_file("typed", garbled_note + steep)
+    press(tool, "y\r", "{question} [y/n]")
+    press(tool, "y\r", "load>")
+    expect read_file("fan.curve") == garbled_note + steep
+  })
+}
+
 test "an editor that's missing or fails leaves the previous curve in use" with scenarios {
   with_tool(() => {
     expect run_command("EDITOR= fan.curve", input: "edit\n100\n") == CommandResult {
