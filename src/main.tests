@@ -354,6 +354,22 @@ test "an edit with a bad byte or a new U+FFFD is rejected, at its first such lin
   })
 }
 
+test "whatever bytes a comment has, they're saved as they are or the edit is rejected" (
+  note: List<u8>,
+) with scenarios {
+  with_tool(() => {
+    typed = concat([steep, "# ", note.filter(byte => byte is not '\r' | '\n'), "\n"])
+    write_file("typed", typed)
+    outcome = run_command("fan.curve", input: "edit\ny\n")
+    if typed.utf8() is some(text) and not text.contains("\u{fffd}") {
+      expect outcome == CommandResult { stdout: replaced } and read_file("fan.curve") == text
+    } else {
+      expect read_file("fan.curve") == gentle
+      expect outcome.exit_code == 1 and outcome.stderr.starts_with(garbled_at(4))
+    }
+  })
+}
+
 test "a garbled edit is rejected again until it's mended" with scenarios {
   with_tool(() => {
     write_file("typed", with_latin_note(steep))

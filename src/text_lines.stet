@@ -41,3 +41,13 @@ proof fn first_run_splits_off(text: [u8], end: Int) {
   require every i in 0..end { text[i] is not '\r' | '\n' }
   claim runs_in(text) == non_empty([text[..end]]) + runs_in(text[end + 1..])
 }
+
+// A byte that isn't UTF-8 comes back from the editor as this, and can't be told from a typed one.
+const replacement = "\u{fffd}"
+
+pub spec fn adds_no_garbled_line(edited: Str, previous: Str) -> Bool {
+  opaque
+  every line in filled_lines(edited) {
+    if line.contains(replacement) { filled_lines(previous).has(line) }
+  }
+}

@@ -6,6 +6,7 @@ import user
 import ./curve as curves { Curve }
 import ./curve_file { CurveFile }
 import ./dialog { Dialog }
+import ./text_lines { adds_no_garbled_line }
 
 // A valid curve, and the text that it was read from, with the engineer's comments and layout.
 pub type Version { pub readonly text: Text, pub readonly curve: Curve }
@@ -46,6 +47,9 @@ fn mend(take file: CurveFile, edit engineer: Dialog) -> Workbench? {
 
   claim before offer(edited, _, _) { last revise returned some(revised) and edited == revised }
 
+  // No curve is offered with a garbled line that the file doesn't have.
+  claim before offer(edited, _, _) { adds_no_garbled_line(edited.text, (old file).known) }
+
   if not wants_to_mend(edit engineer) { return none }
   in_use = try revise(file.known, edit engineer)
   if offer(in_use, edit file, edit engineer) { Workbench { file, in_use } } else { none }
@@ -70,6 +74,9 @@ pub fn Workbench.edit_curve(edit self, edit engineer: Dialog) {
 
   // A rejected edit is never offered.
   claim before wants_to_replace(_, _) { last validate returned some(_) }
+
+  // Nor is one with a garbled line that the curve in use doesn't have.
+  claim before offer(edited, _, _) { adds_no_garbled_line(edited.text, (old self).in_use.text) }
 
   if revise(@in_use.text, edit engineer) is some(edited)
       and not @is_used_and_saved(edited)
