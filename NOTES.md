@@ -6,7 +6,6 @@
 - **Does an edit change the file?** The spec doesn't say. We save an edit when the engineer confirms it, since the tuning would otherwise be lost on leaving.
 - **May a pipe overwrite a change that was made elsewhere?** We say no, since a pipe isn't shown the question that warns of it. Its `y` puts the curve in use, but the file is left alone, with a message and exit code 1.
 - **Should a pipe's editor share its input?** It does, so that a script can drive `ed`. But an editor that reads on can swallow the loads that follow, and if it exits with 0, nothing says so. It could be given no input instead.
-- **Should an edit that isn't UTF-8 be rejected?** Each bad byte becomes U+FFFD, so a Latin-1 degree sign in a comment is saved as that, with no warning. In a number it's rejected.
 - **Should an edit that changes nothing offer to restore the file?** It asks nothing, even if the file has been deleted or changed elsewhere.
 - **Who may read a deleted file that a yes makes again?** Only the engineer (mode 600), in case it was private. It could follow their umask instead.
 
@@ -19,6 +18,7 @@
 6. My curve and its file are replaced only after I say yes.
 7. A change that was made to the file elsewhere is only overwritten after I'm asked about it at a terminal.
 8. Every point that I write on a line of its own is in the curve, or the curve is rejected, however its lines end.
+9. No edit brings a newly garbled line into my curve or its file.
 
 ## Other rules
 - A curve needs at least two points, and its file must exist and be UTF-8. A link inside /tmp or `TMPDIR` that leads out of that folder is refused.
@@ -26,6 +26,7 @@
 - No number has a range or a limit on its digits. Temperature and duty are in the engineer's own units, and duty affects no answer.
 - The value after `~` is rounded to the nearest hundredth, and to the even one if it's halfway.
 - A load with no equilibrium is told whether cooling is above or below it on the whole curve.
+- When a garbled line is compared with the previous ones, its place, its ending and a byte-order mark at the start of the text don't count. It's reported before any other fault in the edit, and its bad bytes are U+FFFD when it's reopened.
 - After a rejection, a terminal offers to reopen the rejected text. If the file itself is rejected at the start and isn't mended, the program ends.
 - An edit that's declined is dropped. Ctrl-C or the end of the input at a question means no. On a dumb terminal, Ctrl-C ends the program instead, and the edit isn't saved.
 - If the editor exits with an error, the previous curve stays, and the message says where any changes were left. If that happens while a rejected edit is being mended, that edit is kept, and the engineer is asked again whether to mend it.

@@ -24,6 +24,8 @@ Type `edit` to change the curve again, `help` for a reminder, and `quit` or Ctrl
 
     printf '110\n160\n' | out/fan-curve stalling.curve
 
+Have your editor save in UTF-8. A bad byte can't be told from a U+FFFD that you typed, so there's one rule for both: an edit is rejected if one of its lines holds either, and the curve in use has no such line, character for character. When you mend the file at the start, the edit is compared with the file's text. A file that already holds U+FFFD still opens, and you can edit its other lines.
+
 ## What's proved
 
 These hold for any curve and load, with numbers of any size. They rely on the claims of Stet's libraries, and say nothing of a run that panics or runs out of memory.
@@ -48,6 +50,7 @@ These hold for any curve and load, with numbers of any size. They rely on the cl
 **Replacing the curve**
 - The curve in use always has strictly increasing temperatures. It's the one that the file held at the start, or else the latest one that you accepted. That includes one that you mend at the start.
 - The editor starts from the curve in use, and the curve that you're asked about is one that it saved. If `edit` gives a valid curve whose text differs, you're asked about it.
+- You're never asked about an edit that has U+FFFD in a line that the curve in use lacks (or the file, when you mend it at the start), so no such edit is used or saved. An edit is only rejected for that, or for not being a curve.
 - A curve is only accepted, and the file only written, after a yes to the question about replacing it. What's written is that curve's text, and a yes leads to a try at saving it, with the one exception below.
 - In a pipe or on a dumb terminal, the first line that says y, yes, n or no, in either case, decides the question. On any other terminal, the proof stops at Stet's prompt library: only its yes counts, and it's given no default.
 - If the file is seen to have been changed elsewhere, it's only overwritten at a terminal, after the question that says so. A piped session leaves it alone.
@@ -56,6 +59,7 @@ These hold for any curve and load, with numbers of any size. They rely on the cl
 
 - That each line arrives as you typed or piped it, which lines are commands, and that every other line that isn't blank is taken as a load.
 - The keys at a terminal, including that y and n mean yes and no there, and history and pasting.
+- That each bad byte from the editor arrives as U+FFFD, and that its line endings arrive unchanged.
 - That your latest rejected edit is kept until you decline to mend it.
 - That the questions and the editor appear on your terminal, even if the answers go to a file.
 - That fractions are in lowest terms, the rounded values after `~`, and whether cooling "falls", "peaks" or "dips" at a point that isn't stable.

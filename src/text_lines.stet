@@ -51,3 +51,16 @@ pub spec fn adds_no_garbled_line(edited: Str, previous: Str) -> Bool {
     if line.contains(replacement) { filled_lines(previous).has(line) }
   }
 }
+
+// Returns the number, from 1, of the first garbled line that the previous text doesn't have.
+pub fn first_newly_garbled(edited: Str, previous: Str) -> Int? {
+  claim (result is none) == adds_no_garbled_line(edited, previous)
+
+  known = Set.of(split(previous).filter(line => line.contains(replacement)))
+  prove every line in split(edited) {
+    if line.contains(replacement) and known.has(line) { filled_lines(previous).has(line.bytes) }
+  }
+
+  index = try split(edited).find_where(line => line.contains(replacement) and not known.has(line))
+  index + 1
+}

@@ -174,7 +174,7 @@ fn revise(text: Str, edit engineer: Dialog) -> Version? {
   loop {
     invariant was_saved_by_editor(draft)
 
-    if validate(draft, edit engineer) is some(version) { return version }
+    if validate_edit(draft, text, edit engineer) is some(version) { return version }
     if not wants_to_mend(edit engineer) { return none }
     if run_editor(draft, edit engineer) is some(mended) { draft = mended }
   }
@@ -183,6 +183,21 @@ fn revise(text: Str, edit engineer: Dialog) -> Version? {
 // A script isn't asked, since its next line wasn't written as an answer to this.
 fn wants_to_mend(edit engineer: Dialog) -> Bool {
   dialog.is_interactive() and engineer.confirm("Mend it in the editor?")
+}
+
+fn validate_edit(draft: Str, previous: Str, edit engineer: Dialog) -> Version? {
+  // An edit is only rejected for a newly garbled line, or for not being a curve.
+  claim (result is not none)
+    == (adds_no_garbled_line(draft, previous) and curves.parse(draft) returns _)
+
+  if text_lines.first_newly_garbled(draft, previous) is some(line) {
+    engineer.complain(
+      "the curve is rejected: line {line}: it isn't UTF-8 text, or has U+FFFD in it"
+    )
+    return none
+  }
+
+  validate(draft, edit engineer)
 }
 
 fn validate(text: Str, edit engineer: Dialog) -> Version? {

@@ -21,3 +21,11 @@ exact=$nines/1$(printf '%020000d' 0)
 printf '%s W: 1 equilibrium\n  %s (~1.00): stable, cooling rises\n' "$exact" "$exact" > expected
 echo "0.$nines" | "$PROGRAM" line.curve > out
 cmp expected out
+
+# Each line of this curve has its own garbled comment, and the edit adds one more at the end.
+awk 'BEGIN { for (i = 0; i <= 200000; i++) printf "%d 50 %d # \357\277\275\r", i, i }' > garbled.curve
+{ cat garbled.curve; printf '# 20\260C\r'; } > latin.curve
+code=0
+echo edit | VISUAL='cp latin.curve' timeout 30 "$PROGRAM" garbled.curve > out 2> err || code=$?
+test "$code" = 1
+grep -q "line 200002: it isn't UTF-8" err
