@@ -7,7 +7,6 @@
 - **May a pipe overwrite a change that was made elsewhere?** We say no, since a pipe isn't shown the question that warns of it. Its `y` puts the curve in use, but the file is left alone, with a message and exit code 1.
 - **Should a pipe's editor share its input?** It does, so that a script can drive `ed`. But an editor that reads on can swallow the loads that follow, and if it exits with 0, nothing says so. It could be given no input instead.
 - **Should an edit that changes nothing offer to restore the file?** It asks nothing, even if the file has been deleted or changed elsewhere.
-- **Who may read a deleted file that a yes makes again?** Only the engineer (mode 600), in case it was private. It could follow their umask instead.
 
 ## Rules that must always hold
 1. Every temperature that I'm given has cooling exactly equal to my load, on the straight line between its two neighboring points.
@@ -31,7 +30,7 @@
 - An edit that's declined is dropped. Ctrl-C or the end of the input at a question means no. On a dumb terminal, Ctrl-C ends the program instead, and the edit isn't saved.
 - If the editor exits with an error, the previous curve stays, and the message says where any changes were left. If that happens while a rejected edit is being mended, that edit is kept, and the engineer is asked again whether to mend it.
 - A confirmed curve that can't be saved is still used, and the next `edit` offers to save it again. A curve that was read from a pipe or a device can be edited, but never saved.
-- `edit` opens the curve in use, and doesn't reread the file. If the file was changed elsewhere, the question says that a yes will overwrite that. If it was deleted, a yes makes it again.
+- `edit` opens the curve in use, and doesn't reread the file. If the file was changed elsewhere, the question says that a yes will overwrite that. If it was deleted, a yes makes it again, with the mode that the umask gives any new file. A file that still exists keeps its mode.
 - In a pipe, `edit` still runs the editor, which shares the input. If the curve was changed and is valid, the lines that follow are read as the answer until one is y or n.
 - History lasts for one session. A paste of several lines is answered line by line.
 - The exit code is 1 if there's no valid curve to start with, or if anything was refused or failed in a piped session. It's 2 for a wrong command line or a file or input that can't be read, and 101 if the answers can't be written.

@@ -65,6 +65,6 @@ These hold for any curve and load, with numbers of any size. They rely on the cl
 - That fractions are in lowest terms, the rounded values after `~`, and whether cooling "falls", "peaks" or "dips" at a point that isn't stable.
 - The other messages, the line numbers in a rejection (where CR LF counts once), and the exit codes.
 - That a change made elsewhere is seen. One that another program makes in the instant of a save can be missed.
-- That a save reaches the file that you named, and that it keeps one whole curve through a crash, a failing disk or a second engineer's save.
+- That a save reaches the file that you named, with the right mode, and that it keeps one whole curve through a crash, a failing disk or a second engineer's save.
 
 The equilibria are also compared with a model that walks along small curves, and whole sessions with a model of the curve in use and its file. The built program is run on 200,000 segments and on a load of 20,000 digits.

@@ -39,6 +39,8 @@ pub fn CurveFile.save(edit self, seen: Snapshot, text: Str) {
   claim if succeeds { Snapshot.replace_if_unchanged returned _ and @known == text }
   claim if fails { @known == old @known }
 
-  seen.replace_if_unchanged(@path, text)
+  // The mode is only for a file that's made again, and the umask is taken from it. Without one,
+  // that file would be private.
+  seen.replace_if_unchanged(@path, text, mode: 0o666)
   @known = text
 }
