@@ -1,13 +1,5 @@
 # Notes
 
-## Open questions
-- **Is a flat stretch stable?** The spec says that an equilibrium is stable exactly when cooling rises there, so an interval is reported as not stable, even if cooling rises on both sides of it.
-- **What does "rises there" mean at one of the curve's own points?** We ask that cooling rises on both sides, so a peak or a dip that just touches the load is not stable. At either end of the curve, the one measured side decides, and nothing is assumed beyond it.
-- **Does an edit change the file?** The spec doesn't say. We save an edit when the engineer confirms it, since the tuning would otherwise be lost on leaving.
-- **May a pipe overwrite a change that was made elsewhere?** We say no, since a pipe isn't shown the question that warns of it. Its `y` puts the curve in use, but the file is left alone, with a message and exit code 1.
-- **Should a pipe's editor share its input?** It does, so that a script can drive `ed`. But an editor that reads on can swallow the loads that follow, and if it exits with 0, nothing says so. It could be given no input instead.
-- **Should an edit that changes nothing offer to restore the file?** It asks nothing, even if the file has been deleted or changed elsewhere.
-
 ## Rules that must always hold
 1. Every temperature that I'm given has cooling exactly equal to my load, on the straight line between its two neighboring points.
 2. No steady temperature is missed, and a flat stretch that matches my load is given whole.
@@ -23,14 +15,17 @@
 - A curve needs at least two points, and its file must exist and be UTF-8. A link inside /tmp or `TMPDIR` that leads out of that folder is refused.
 - Only LF, CR LF and a lone CR end a curve's line, and a rejection's line numbers count each as one. A CR is never a space between numbers or part of a comment. A lone CR doesn't end a piped load.
 - No number has a range or a limit on its digits. Temperature and duty are in the engineer's own units, and duty affects no answer.
+- An equilibrium is only stable if cooling rises on both sides of it. So a peak, a dip and a flat stretch are not stable, even a flat stretch between two rises. At an end of the curve, its one segment decides.
 - The value after `~` is rounded to the nearest hundredth, and to the even one if it's halfway.
 - A load with no equilibrium is told whether cooling is above or below it on the whole curve.
 - When a garbled line is compared with the previous ones, its place, its ending and a byte-order mark at the start of the text don't count. It's reported before any other fault in the edit, and its bad bytes are U+FFFD when it's reopened.
 - After a rejection, a terminal offers to reopen the rejected text. If the file itself is rejected at the start and isn't mended, the program ends.
-- An edit that's declined is dropped. Ctrl-C or the end of the input at a question means no. On a dumb terminal, Ctrl-C ends the program instead, and the edit isn't saved.
+- A confirmed edit is saved to the file, and one that's declined is dropped. Ctrl-C or the end of the input at a question means no. On a dumb terminal, Ctrl-C ends the program instead, and the edit isn't saved.
 - If the editor exits with an error, the previous curve stays, and the message says where any changes were left. If that happens while a rejected edit is being mended, that edit is kept, and the engineer is asked again whether to mend it.
 - A confirmed curve that can't be saved is still used, and the next `edit` offers to save it again. A curve that was read from a pipe or a device can be edited, but never saved.
 - `edit` opens the curve in use, and doesn't reread the file. If the file was changed elsewhere, the question says that a yes will overwrite that. If it was deleted, a yes makes it again, with the mode that the umask gives any new file. A file that still exists keeps its mode.
-- In a pipe, `edit` still runs the editor, which shares the input. If the curve was changed and is valid, the lines that follow are read as the answer until one is y or n.
+- An edit that changes nothing doesn't offer to restore a file that was deleted or changed elsewhere.
+- A pipe never overwrites a change that was made elsewhere. Its `y` puts the curve in use, but the file is left alone, with a message and exit code 1.
+- In a pipe, `edit` still runs the editor, which shares the input, so that a script can drive `ed`. If the curve was changed and is valid, the lines that follow are read as the answer until one is y or n.
 - History lasts for one session. A paste of several lines is answered line by line.
 - The exit code is 1 if there's no valid curve to start with, or if anything was refused or failed in a piped session. It's 2 for a wrong command line or a file or input that can't be read, and 101 if the answers can't be written.

@@ -24,6 +24,8 @@ Type `edit` to change the curve again, `help` for a reminder, and `quit` or Ctrl
 
     printf '110\n160\n' | out/fan-curve stalling.curve
 
+**Careful with `edit` in a pipe.** The editor shares the pipe's input, so it can use up the loads that follow. They then get no answer, and if the editor exits with 0, nothing says so.
+
 Have your editor save in UTF-8. A bad byte can't be told from a U+FFFD that you typed, so there's one rule for both: an edit is rejected if one of its lines holds either, and the curve in use has no such line, character for character. When you mend the file at the start, the edit is compared with the file's text. A file that already holds U+FFFD still opens, and you can edit its other lines.
 
 ## What's proved
@@ -49,7 +51,7 @@ These hold for any curve and load, with numbers of any size. They rely on the cl
 
 **Replacing the curve**
 - The curve in use always has strictly increasing temperatures. It's the one that the file held at the start, or else the latest one that you accepted. That includes one that you mend at the start.
-- The editor starts from the curve in use, and the curve that you're asked about is one that it saved. If `edit` gives a valid curve whose text differs, you're asked about it.
+- The editor starts from the curve in use, and the curve that you're asked about is one that it saved. If `edit` gives a curve that isn't rejected, and whose text differs, you're asked about it.
 - You're never asked about an edit that has U+FFFD in a line that the curve in use lacks (or the file, when you mend it at the start), so no such edit is used or saved. An edit is only rejected for that, or for not being a curve.
 - A curve is only accepted, and the file only written, after a yes to the question about replacing it. What's written is that curve's text, and a yes leads to a try at saving it, with the one exception below.
 - In a pipe or on a dumb terminal, the first line that says y, yes, n or no, in either case, decides the question. On any other terminal, the proof stops at Stet's prompt library: only its yes counts, and it's given no default.
@@ -67,4 +69,4 @@ These hold for any curve and load, with numbers of any size. They rely on the cl
 - That a change made elsewhere is seen. One that another program makes in the instant of a save can be missed.
 - That a save reaches the file that you named, with the right mode, and that it keeps one whole curve through a crash, a failing disk or a second engineer's save.
 
-The equilibria are also compared with a model that walks along small curves, and whole sessions with a model of the curve in use and its file. The built program is run on 200,000 segments and on a load of 20,000 digits.
+The equilibria are also compared with a model that walks along small curves, and whole sessions with a model of the curve in use and its file. The built program is run on 200,000 segments, on an edit of as many lines, and on a load of 20,000 digits.
