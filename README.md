@@ -34,7 +34,7 @@ These hold for any curve and load, with numbers of any size. They rely on the cl
 
 **Reading**
 - A number is read as exactly the value that's written, and any other word is refused.
-- A text is accepted as a curve exactly when it lists two or more points, each as three numbers, and their temperatures strictly increase. The curve then has just those points, in that order.
+- A text is read as a curve exactly when it lists two or more points, each as three numbers, and their temperatures strictly increase. The curve then has just those points, in that order.
 - That holds however its lines end: no point or comment runs on past a CR or an LF.
 
 **Finding the equilibria**

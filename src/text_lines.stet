@@ -1,7 +1,9 @@
 // The lines of a curve's text.
 
 // The lines that have something on them. None runs on past a CR or an LF.
-pub spec fn filled_lines(text: Str) -> [[u8]] { runs_in(unmarked(text)) }
+pub spec fn filled_lines(text: Str) -> [[u8]] {
+  runs_in(text.trim_prefix("\u{feff}").trim_prefix("\u{feff}"))
+}
 
 spec fn runs_in(text: [u8]) -> [[u8]] { non_empty(text.split_where(c => c is '\r' | '\n')) }
 

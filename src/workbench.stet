@@ -47,7 +47,8 @@ fn mend(take file: CurveFile, edit engineer: Dialog) -> Workbench? {
 
   claim before offer(edited, _, _) { last revise returned some(revised) and edited == revised }
 
-  // No curve is offered with a garbled line that the file doesn't have.
+  // The editor starts from the file, and no curve is offered with a garbled line that it lacks.
+  claim before revise(text, _) { text == (old file).known }
   claim before offer(edited, _, _) { adds_no_garbled_line(edited.text, (old file).known) }
 
   if not wants_to_mend(edit engineer) { return none }
@@ -168,6 +169,13 @@ fn revise(text: Str, edit engineer: Dialog) -> Version? {
   // Once the editor has saved some work, only the engineer can give it up.
   claim if succeeds and result is none {
     user.any_editor never returned :saved(_) or last wants_to_mend returned false
+  }
+
+  // Its work is only sent back if it was rejected against the text that the edit began with.
+  claim before wants_to_mend(_) {
+    last validate_edit(rejected, previous, _) returned none
+      and was_saved_by_editor(rejected)
+      and previous == text
   }
 
   var draft = try run_editor(text, edit engineer)
