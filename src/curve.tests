@@ -8,6 +8,10 @@ test "each line is a point, apart from comments and blank lines" {
   expect columns(text) == ["-5 0 -3/2", "81/4 30 100/3", "70 99 400"]
 }
 
+test "a second byte-order mark is dropped too" {
+  expect columns("\u{feff}\u{feff}20 0 0\n30 0 5") == ["20 0 0", "30 0 5"]
+}
+
 table Ending | text: Str {
   lf         | "\n"
   cr_lf      | "\r\n"
