@@ -20,6 +20,20 @@ The curve opens in the editor that `VISUAL` or `EDITOR` names. If you change it,
     160 W: 1 equilibrium
       50 to 60: not stable, cooling is flat
 
+Type `bands` to judge all loads at once. Each band is as wide as it can be. Under one that could hunt are the stretches of falling cooling that its loads meet, with the temperature, cooling and duty at their ends:
+
+    load> bands
+    load < 40 W: no equilibrium, cooling is above the load
+    40 <= load < 100 W: 1 equilibrium, stable
+    100 <= load <= 130 W: several equilibria, WARNING: the cabinet could hunt between them
+      35 to 45: cooling falls from 130 to 100 W, duty 40 to 60
+    130 < load < 160 W: 1 equilibrium, stable
+    load = 160 W: 1 equilibrium, not stable
+    160 < load <= 300 W: 1 equilibrium, stable
+    load > 300 W: no equilibrium, cooling is below the load
+
+`bands 150 350` covers only the loads from 150 to 350 W, both included. The two numbers are written like loads, and the first can't be above the second.
+
 Type `edit` to change the curve again, `help` for a reminder, and `quit` or Ctrl-D to leave. Loads can also be piped in, and then the editor isn't opened first:
 
     printf '110\n160\n' | out/fan-curve stalling.curve

@@ -26,3 +26,11 @@ pub fn from_to(lowest: Fraction, highest: Fraction) -> LoadRange {
 }
 
 pub fn LoadRange.is_empty(self) -> Bool { not @low.is_before(@high) }
+
+// Reads the words that follow `bands`: none for all loads, or else the lowest and the highest.
+pub fn parse(words: [Str]) -> LoadRange? {
+  if words.is_empty() { return all_loads() }
+  [lowest, highest] = words else return none
+  range = from_to(try fraction.parse(lowest), try fraction.parse(highest))
+  if range.is_empty() { none } else { range }
+}

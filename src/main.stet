@@ -4,10 +4,12 @@
 import cli
 import io
 import user
+import ./band_report
 import ./curve { Curve }
 import ./curve_file { CurveFile }
 import ./dialog { Dialog }
 import ./fraction
+import ./load_range
 import ./report
 import ./workbench { Workbench }
 
@@ -33,10 +35,15 @@ Options is cli.Cli { curve as "CURVE" }
 
 const help = """
   Type a heat load in watts, such as 110, 97.5 or 220/3, or one of these:
-    edit  open the curve in your editor
-    help  show this text
-    quit  leave, as Ctrl-D does
+    bands           judge all loads, and show the points to blame where it hunts
+    bands LOW HIGH  do that for the loads from LOW to HIGH watts, both included
+    edit            open the curve in your editor
+    help            show this text
+    quit            leave, as Ctrl-D does
   """
+
+const bands_usage =
+  "type bands for all loads, or bands LOW HIGH with the lower load first, as in bands 150 350"
 
 fn answer_lines(edit bench: Workbench, edit engineer: Dialog) {
   // The load is the line that was just typed, and the curve is the one that the latest edit left.
@@ -61,9 +68,21 @@ fn answer_lines(edit bench: Workbench, edit engineer: Dialog) {
       "edit" => bench.edit_curve(edit engineer)
       "help" => Console.print(help)
       "quit" => break
+      typed if words_of(typed) is ["bands", ..] =>
+        answer_bands(bench.in_use.curve, typed, edit engineer)
       else => answer_load(bench.in_use.curve, line.trim(), edit engineer)
     }
   }
+}
+
+const spaces = ascii_set(" \t")
+
+// `Str.words` would also split at a lone CR or a form feed.
+fn words_of(typed: Str) -> List<Str> { typed.split_in(spaces).filter(word => not word.is_empty()) }
+
+fn answer_bands(curve: Curve, typed: Str, edit engineer: Dialog) {
+  range = load_range.parse(words_of(typed)[1..]) else return engineer.complain(bands_usage)
+  for line in band_report.answer(curve, range) { Console.print(line) }
 }
 
 fn answer_load(curve: Curve, typed: Str, edit engineer: Dialog) {

@@ -58,14 +58,10 @@ fn describe(equilibrium: Equilibrium) -> Text {
   }
 }
 
-fn show(temperature: Fraction) -> Text {
+pub fn show(number: Fraction) -> Text {
   claim result
-    == if temperature.approximation() is some(rounded) {
-      "{temperature} (~{rounded})"
-    } else {
-      "{temperature}"
-    }
+    == if number.approximation() is some(rounded) { "{number} (~{rounded})" } else { "{number}" }
 
-  approximation = temperature.approximation() else return "{temperature}"
-  "{temperature} (~{approximation})"
+  approximation = number.approximation() else return "{number}"
+  "{number} (~{approximation})"
 }

@@ -1,0 +1,47 @@
+// Words the bands of load.
+import ./bands { Verdict }
+import ./curve { Curve }
+import ./load_range { LoadRange }
+import ./report { show }
+import ./stretches { Stretch }
+
+// Returns a line for each band, and under it a line for each stretch that's to blame.
+pub fn answer(curve: Curve, range: LoadRange) -> List<Text> {
+  all = bands.find(curve, range)
+  blamed = stretches.to_blame(curve, all)
+  var lines = List<Text>()
+  for index, band in all {
+    lines.push("{describe_loads(band.loads)}: {describe_verdict(band.verdict)}")
+    for stretch in blamed[index] { lines.push(describe_stretch(curve, stretch)) }
+  }
+
+  lines
+}
+
+fn describe_loads(loads: LoadRange) -> Text {
+  match (loads.low, loads.high) {
+    (:below(low), :above(high)) if low.compare(high) is :equal => "load = {show(low)} W"
+    (:below(low), :above(high)) => "{show(low)} <= load <= {show(high)} W"
+    (:below(low), :below(high)) => "{show(low)} <= load < {show(high)} W"
+    (:above(low), :above(high)) => "{show(low)} < load <= {show(high)} W"
+    (:above(low), :below(high)) => "{show(low)} < load < {show(high)} W"
+    (:bottom, :below(high)) => "load < {show(high)} W"
+    (:above(low), :top) => "load > {show(low)} W"
+    else => panic("a curve meets its lowest and highest cooling, and no load beyond them")
+  }
+}
+
+table describe_verdict(verdict: Verdict) -> Str {
+  :cooling_above => "no equilibrium, cooling is above the load"
+  :cooling_below => "no equilibrium, cooling is below the load"
+  :stable        => "1 equilibrium, stable"
+  :not_stable    => "1 equilibrium, not stable"
+  :hunts         => "several equilibria, WARNING: the cabinet could hunt between them"
+}
+
+fn describe_stretch(curve: Curve, stretch: Stretch) -> Text {
+  (from, to) = (curve.points[stretch.first], curve.points[stretch.last])
+  temperatures = "{show(from.temperature)} to {show(to.temperature)}"
+  cooling = "{show(from.cooling)} to {show(to.cooling)} W"
+  "  {temperatures}: cooling falls from {cooling}, duty {show(from.duty)} to {show(to.duty)}"
+}
