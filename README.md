@@ -38,6 +38,13 @@ Type `edit` to change the curve again, `help` for a reminder, and `quit` or Ctrl
 
     printf '110\n160\n' | out/fan-curve stalling.curve
 
+If an edit would let the cabinet hunt at loads where the curve in use doesn't, you're shown those loads just before the question, and may still say yes or no. Changing `45 60 100` to `45 60 90` in the example gives:
+
+    WARNING: this edit lets the cabinet hunt at new loads
+      90 <= load < 100 W
+
+When you mend the file at the start, every load that hunts is new. In a pipe, the warning goes to standard error. Neither it nor a band that could hunt changes the exit code.
+
 **Careful with `edit` in a pipe.** The editor shares the pipe's input, so it can use up the loads that follow. They then get no answer, and if the editor exits with 0, nothing says so.
 
 Have your editor save in UTF-8. A bad byte can't be told from a U+FFFD that you typed, so there's one rule for both: an edit is rejected if one of its lines holds either, and the curve in use has no such line, character for character. When you mend the file at the start, the edit is compared with the file's text. A file that already holds U+FFFD still opens, and you can edit its other lines.

@@ -18,6 +18,14 @@ pub fn answer(curve: Curve, range: LoadRange) -> List<Text> {
   lines
 }
 
+// Returns none if the edit lets the cabinet hunt at no new load.
+pub fn warning(edited: Curve, previous: Curve?) -> Text? {
+  ranges = bands.newly_hunting(edited, previous)
+  if ranges.is_empty() { return none }
+  lines = ranges.map(loads => "  {describe_loads(loads)}")
+  "WARNING: this edit lets the cabinet hunt at new loads\n{lines.join("\n")}"
+}
+
 fn describe_loads(loads: LoadRange) -> Text {
   match (loads.low, loads.high) {
     (:below(low), :above(high)) if low.compare(high) is :equal => "load = {show(low)} W"

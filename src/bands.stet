@@ -21,6 +21,14 @@ table judge(equilibria: Int, segments_without_rise: Int, is_above_first_point: B
   _ | _ | _     => :hunts
 }
 
+// Returns the widest ranges of loads that have several equilibria on the edited curve and not on
+// the previous one, lowest first.
+pub fn newly_hunting(edited: Curve, previous: Curve?) -> List<LoadRange> {
+  layers = [departures(edited), if previous is some(curve) { departures(curve) } else { [] }]
+  all = sweep.divide(load_range.all_loads(), layers, counts => counts[0] > 1 and counts[1] <= 1)
+  all.filter(band => band.verdict).map(band => band.loads)
+}
+
 // Each equilibrium ends where a segment leaves its load, or where the curve ends. So a load is in
 // one of these ranges for each equilibrium that it has.
 fn departures(curve: Curve) -> List<LoadRange> {

@@ -105,6 +105,15 @@ fn read_plain_line(question: Str) -> Text? {
   (try io.read_stdin_line(system.no_limit)).utf8_lossy()
 }
 
+// Shows the text on standard error, or on the terminal if the engineer wouldn't see it there. A
+// warning isn't a complaint, so it has no bearing on the exit code.
+pub fn warn(text: Str) {
+  if not is_interactive() or Terminal.is_terminal(:error) { return io.print_error(text) }
+  terminal.take_over_output(() => Console.print(text)) catch terminal.NoTerminal(_) {
+    io.print_error(text)
+  }
+}
+
 // Prints one line on standard error, with any control characters escaped.
 pub fn Dialog.complain(edit self, message: Str) {
   Log.line("fan-curve: {system.unquoted_line(message)}")

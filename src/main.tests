@@ -788,6 +788,91 @@ test "Ctrl-C at a dumb terminal's question ends the tool, and saves nothing" wit
   })
 }
 
+const example = "20 20 40\n35 40 130\n45 60 100\n50 70 160\n60 80 160\n70 100 300\n"
+const deeper = example.replace("45 60 100", "45 60 90")
+
+const warning_heading = "WARNING: this edit lets the cabinet hunt at new loads\n"
+const deeper_warning = "{warning_heading}  90 <= load < 100 W\n"
+
+test "in a pipe, the warning goes to standard error, and the edit may still be accepted"
+    with scenarios {
+  with_tool(() => {
+    (reply, stdout, saved) = each(("y", replaced, deeper), ("n", kept, example))
+    write_file("fan.curve", example)
+    write_file("typed", deeper)
+    expect run_command("fan.curve", input: "edit\n{reply}\n")
+      == CommandResult { stdout, stderr: deeper_warning }
+    expect read_file("fan.curve") == saved
+  })
+}
+
+test "the warning has a whole line for each band of new loads, and isn't repeated" with scenarios {
+  with_tool(() => {
+    tiny = "1/1{"0".repeat(2000)}"
+    write_file("fan.curve", example)
+    write_file("typed", "0 0 0\n1 0 140.5\n2 0 {tiny}\n3 0 200\n")
+    lines = "  {tiny} (~0.00) <= load < 100 W\n  130 < load <= 281/2 (~140.50) W\n"
+    expect run_command("fan.curve", input: "edit\nmaybe\nn\n")
+      == CommandResult { exit_code: 1, stdout: kept, stderr: warning_heading + lines + unanswered }
+  })
+}
+
+test "an edit that's no worse, or is rejected, gets no warning" with scenarios {
+  with_tool(() => {
+    write_file("fan.curve", deeper)
+    write_file("typed", each(example, "# A note.\n{deeper}", gentle))
+    expect run_command("fan.curve", input: "edit\ny\n") == CommandResult { stdout: replaced }
+
+    write_file("typed", "{unordered}30 0 0\n")
+    expect run_command("fan.curve", input: "edit\n")
+      == CommandResult { exit_code: 1, stdout: kept, stderr: rejection }
+  })
+}
+
+test "the warning comes just before the question, even if the answers go to a file" with scenarios {
+  with_tool(() => {
+    (settings, has_piped_output) = (each("", "TERM=dumb "), each(false, true))
+    write_file("fan.curve", example)
+    write_file("typed", deeper)
+    tool =
+      start_command("{settings}fan.curve", has_piped_output: has_piped_output, has_terminal: true)
+    press(tool, "", "{deeper_warning}{question} [y/n]")
+    press(tool, "y\r", "load>")
+    expect read_file("fan.curve") == deeper
+    if has_piped_output { expect tool.stdout() == "{replaced}{help}\n" }
+  })
+}
+
+test "the warning compares with the curve in use, and not with the file or a declined edit"
+    with scenarios {
+  with_tool(() => {
+    write_file("fan.curve", example)
+    write_file("typed", deeper)
+    tool = start_command("fan.curve", has_terminal: true)
+    press(tool, "", "{deeper_warning}{question} [y/n]")
+    press(tool, "n\r", "load>")
+
+    write_file("fan.curve", deeper)
+    write_file("typed", deeper)
+    overwrite = "The file was changed elsewhere. Replace the curve, and overwrite that? [y/n]"
+    press(tool, "edit\r", deeper_warning + overwrite)
+    press(tool, "y\r", "{replaced}load>")
+
+    write_file("typed", example.replace("45 60 100", "45 60 85"))
+    press(tool, "edit\r", "{warning_heading}  85 <= load < 90 W\n{question} [y/n]")
+  })
+}
+
+test "when the file is mended at the start, every load that hunts is new" with scenarios {
+  with_tool(() => {
+    write_file("fan.curve", "{example}70 100 310\n")
+    write_file("typed", example)
+    tool = start_command("fan.curve", has_terminal: true)
+    press(tool, "", "Mend it in the editor? [y/n]")
+    press(tool, "y\r", "{warning_heading}  100 <= load <= 130 W\n{question} [y/n]")
+  })
+}
+
 table Sample | text: Str              | answer: Str {
   gentle     | gentle                 | gentle_answer
   steep      | steep                  | steep_answer

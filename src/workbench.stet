@@ -3,6 +3,7 @@ import exec
 import io
 import terminal
 import user
+import ./band_report
 import ./curve as curves { Curve }
 import ./curve_file { CurveFile }
 import ./dialog { Dialog }
@@ -16,7 +17,7 @@ pub type Workbench { file: CurveFile, pub readonly in_use: Version }
 
 // True if this is the version that was last offered, and the engineer said yes to it.
 spec fn was_accepted(version: Version) -> Bool {
-  last offer(offered, _, _) returned true and offered == version
+  last offer(offered, _, _, _) returned true and offered == version
 }
 
 // Reads the curve, and at a terminal opens it in the editor. Elsewhere that waits for an `edit`
@@ -45,15 +46,15 @@ fn mend(take file: CurveFile, edit engineer: Dialog) -> Workbench? {
     if result is some(bench) { was_accepted(bench.in_use) } else { offer never returned true }
   }
 
-  claim before offer(edited, _, _) { last revise returned some(revised) and edited == revised }
+  claim before offer(edited, _, _, _) { last revise returned some(revised) and edited == revised }
 
   // The editor starts from the file, and no curve is offered with a garbled line that it lacks.
   claim before revise(text, _) { text == (old file).known }
-  claim before offer(edited, _, _) { adds_no_garbled_line(edited.text, (old file).known) }
+  claim before offer(edited, _, _, _) { adds_no_garbled_line(edited.text, (old file).known) }
 
   if not wants_to_mend(edit engineer) { return none }
   in_use = try revise(file.known, edit engineer)
-  if offer(in_use, edit file, edit engineer) { Workbench { file, in_use } } else { none }
+  if offer(in_use, none, edit file, edit engineer) { Workbench { file, in_use } } else { none }
 }
 
 pub fn Workbench.edit_curve(edit self, edit engineer: Dialog) {
@@ -67,7 +68,7 @@ pub fn Workbench.edit_curve(edit self, edit engineer: Dialog) {
 
   // The editor starts from the curve in use, and any other curve that it gives is offered.
   claim before revise(text, _) { text == (old self).in_use.text }
-  claim before offer(edited, _, _) { last revise returned some(revised) and edited == revised }
+  claim before offer(edited, _, _, _) { last revise returned some(revised) and edited == revised }
   claim if succeeds {
     last revise returned revised
       and (revised is none or revised?.text == old @in_use.text or offer called)
@@ -77,11 +78,11 @@ pub fn Workbench.edit_curve(edit self, edit engineer: Dialog) {
   claim before wants_to_replace(_, _) { last validate returned some(_) }
 
   // Nor is one with a garbled line that the curve in use doesn't have.
-  claim before offer(edited, _, _) { adds_no_garbled_line(edited.text, (old self).in_use.text) }
+  claim before offer(edited, _, _, _) { adds_no_garbled_line(edited.text, (old self).in_use.text) }
 
   if revise(@in_use.text, edit engineer) is some(edited)
       and not @is_used_and_saved(edited)
-      and offer(edited, edit @file, edit engineer) {
+      and offer(edited, @in_use.curve, edit @file, edit engineer) {
     @in_use = edited
     Console.print("The edited curve is in use.")
   } else {
@@ -95,7 +96,7 @@ fn Workbench.is_used_and_saved(self, version: Version) -> Bool {
 
 // Asks whether to replace the curve, and saves it if so. A curve that can't be saved is still
 // accepted, so that one from a read-only file can be tuned.
-fn offer(edited: Version, edit file: CurveFile, edit engineer: Dialog) -> Bool {
+fn offer(edited: Version, previous: Curve?, edit file: CurveFile, edit engineer: Dialog) -> Bool {
   claim before CurveFile.save(_, _, text) {
     text == edited.text and last wants_to_replace returned true
   }
@@ -120,6 +121,7 @@ fn offer(edited: Version, edit file: CurveFile, edit engineer: Dialog) -> Bool {
     }
   }
 
+  if band_report.warning(edited.curve, previous) is some(text) { dialog.warn(text) }
   seen = file.look()
   is_changed = file.has_other_changes(seen)
   if not wants_to_replace(is_changed, edit engineer) { return false }
