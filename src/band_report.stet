@@ -7,6 +7,8 @@ import ./stretches { Stretch }
 
 // Returns a line for each band, and under it a line for each stretch that's to blame.
 pub fn answer(curve: Curve, range: LoadRange) -> List<Text> {
+  proved require range.is_valid()
+
   all = bands.find(curve, range)
   blamed = stretches.to_blame(curve, all)
   var lines = List<Text>()

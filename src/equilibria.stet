@@ -73,6 +73,31 @@ pub spec fn is_above_throughout(curve: Curve, load: Ratio) -> Bool {
   every point in curve.points { load.is_below(point.cooling.value()) }
 }
 
+// True if an equilibrium ends at this point, or inside the segment that it begins.
+pub spec fn ends_at(curve: Curve, load: Ratio, index: Int) -> Bool {
+  points = curve.points
+  0 <= index < points.size
+    and if index + 1 == points.size {
+      points[index].cooling.value().equals(load)
+    } else {
+      segment.crosses(points[index], points[index + 1], load)
+        or (points[index].cooling.value().equals(load)
+          and not points[index + 1].cooling.value().equals(load))
+    }
+}
+
+// How many equilibria end before the point with this index.
+pub spec fn count_before(curve: Curve, load: Ratio, end: Int) -> Int {
+  range_list(0, end).count(index => ends_at(curve, load, index))
+}
+
+// True if this segment is flat or falls, and has the load's cooling somewhere.
+pub spec fn meets_without_rise(curve: Curve, load: Ratio, index: Int) -> Bool {
+  points = curve.points
+  0 <= index < points.size - 1
+    and exact.is_within(load, points[index + 1].cooling.value(), points[index].cooling.value())
+}
+
 // Returns the separate equilibria, from the coolest to the warmest.
 pub fn find(curve: Curve, load: Fraction) -> List<Equilibrium> {
   claim every found in result { is_right(found, curve, load.value()) }
@@ -94,6 +119,13 @@ pub fn find(curve: Curve, load: Fraction) -> List<Equilibrium> {
     is_below_throughout(curve, load.value()) or is_above_throughout(curve, load.value())
   }
 
+  // These let `bands` tell how many there are, and whether a lone one is stable, without a search.
+  claim result.size == count_before(curve, load.value(), curve.points.size)
+  claim if result is [only] {
+    only.is_stable()
+      == every i in 0..curve.points.size { not meets_without_rise(curve, load.value(), i) }
+  }
+
   sides = curve.points.map(point => point.cooling.compare(load))
   meetings = find_meetings(sides)
   equilibria = meetings.map(meeting => equilibrium_at(curve, load, sides, meeting))
@@ -102,6 +134,11 @@ pub fn find(curve: Curve, load: Fraction) -> List<Equilibrium> {
   proof none_is_missed(curve, load.value(), sides, meetings, equilibria)
   proof all_are_apart(curve, load.value(), sides, meetings, equilibria)
   proof one_side_without_meetings(curve, load.value(), sides, meetings)
+  proof meetings_are_counted(curve, load.value(), sides)
+  proof if meetings.size == 1 {
+    lone_one_is_stable(equilibria[0], curve, load.value(), sides, meetings)
+  }
+
   equilibria
 }
 
@@ -113,6 +150,7 @@ fn find_meetings(sides: [Order]) -> List<Meeting> {
   claim every meeting in result { is_meeting(sides, meeting) }
   claim has_meetings_before(sides, result, sides.size)
   claim are_in_order(result)
+  claim result.size == meetings_ended(sides, sides.size)
 
   var meetings = List<Meeting>(), first = 0
   while first < sides.size {
@@ -120,10 +158,15 @@ fn find_meetings(sides: [Order]) -> List<Meeting> {
 
     // Nothing before `first` has been missed.
     invariant has_meetings_before(sides, meetings, first)
+    invariant first <= sides.size and meetings.size == meetings_ended(sides, first)
 
     var last = first
     if sides[first] is :equal {
-      while last + 1 < sides.size and sides[last + 1] is :equal { last += 1 }
+      while last + 1 < sides.size and sides[last + 1] is :equal {
+        invariant meetings_ended(sides, last) == meetings_ended(sides, first)
+
+        last += 1
+      }
 
       meetings.push(:run(first, last))
     } else if first + 1 < sides.size and are_opposite(sides[first], sides[first + 1]) {

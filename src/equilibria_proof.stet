@@ -344,3 +344,50 @@ proof fn one_side_without_meetings(curve: Curve, load: Ratio, sides: [Order], me
     prove every i in 0..sides.size { sides[i] is not :equal and sides[i] == sides[0] }
   }
 }
+
+spec fn ends_a_meeting(sides: [Order], index: Int) -> Bool {
+  0 <= index < sides.size
+    and if sides[index] is :equal {
+      index + 1 == sides.size or sides[index + 1] is not :equal
+    } else {
+      index + 1 < sides.size and are_opposite(sides[index], sides[index + 1])
+    }
+}
+
+spec fn meetings_ended(sides: [Order], end: Int) -> Int {
+  range_list(0, end).count(index => ends_a_meeting(sides, index))
+}
+
+proof fn meetings_are_counted(curve: Curve, load: Ratio, sides: [Order]) {
+  require are_sides(curve, load, sides)
+  claim meetings_ended(sides, sides.size) == count_before(curve, load, sides.size)
+
+  prove every i in 0..sides.size { ends_a_meeting(sides, i) == ends_at(curve, load, i) }
+}
+
+proof fn lone_one_is_stable(
+  found: Equilibrium,
+  curve: Curve,
+  load: Ratio,
+  sides: [Order],
+  meetings: [Meeting],
+) {
+  require load.is_valid(), meetings.size == 1, describes(found, curve, load, sides, meetings[0])
+  require has_meetings_before(sides, meetings, sides.size)
+  claim found.is_stable()
+    == every i in 0..curve.points.size { not meets_without_rise(curve, load, i) }
+
+  prove are_sides(curve, load, sides) and is_meeting(sides, meetings[0])
+  prove every i in 0..sides.size {
+    meets_without_rise(curve, load, i)
+      == (i + 1 < sides.size and sides[i] is not :less and sides[i + 1] is not :greater)
+  }
+
+  (first, last) = (meetings[0].first(), meetings[0].last())
+  prove every i in 0..sides.size {
+    if meets_without_rise(curve, load, i) { first - 1 <= i <= last }
+  }
+
+  prove found.is_stable()
+    == not (meets_without_rise(curve, load, first - 1) or meets_without_rise(curve, load, first))
+}
