@@ -4,28 +4,42 @@ import ./curve { Curve }
 import ./load_range { LoadRange }
 import ./report { show }
 import ./stretches { Stretch }
+import ./sweep { Band }
 
 // Returns a line for each band, and under it a line for each stretch that's to blame.
 pub fn answer(curve: Curve, range: LoadRange) -> List<Text> {
   proved require range.is_valid()
+  spec found = bands.find(curve, range)
+  spec listed = stretches.to_blame(curve, found)
+  claim result == range_list(0, found.size).flat_map(i => describe_band(curve, found[i], listed[i]))
 
   all = bands.find(curve, range)
   blamed = stretches.to_blame(curve, all)
   var lines = List<Text>()
-  for index, band in all {
-    lines.push("{describe_loads(band.loads)}: {describe_verdict(band.verdict)}")
-    for stretch in blamed[index] { lines.push(describe_stretch(curve, stretch)) }
-  }
+  for index, band in all { lines.append(describe_band(curve, band, blamed[index])) }
 
   lines
 }
 
 // Returns none if the edit lets the cabinet hunt at no new load.
 pub fn warning(edited: Curve, previous: Curve?) -> Text? {
+  spec found = bands.newly_hunting(edited, previous)
+  claim (result is none) == found.is_empty()
+  claim if result is some(text) {
+    text
+      == "WARNING: this edit lets the cabinet hunt at new loads\n"
+        + found.map(loads => "  {describe_loads(loads)}").join("\n")
+  }
+
   ranges = bands.newly_hunting(edited, previous)
   if ranges.is_empty() { return none }
   lines = ranges.map(loads => "  {describe_loads(loads)}")
   "WARNING: this edit lets the cabinet hunt at new loads\n{lines.join("\n")}"
+}
+
+fn describe_band(curve: Curve, band: Band<Verdict>, blamed: [Stretch]) -> List<Text> {
+  heading = "{describe_loads(band.loads)}: {describe_verdict(band.verdict)}"
+  [heading] + blamed.map(stretch => describe_stretch(curve, stretch))
 }
 
 fn describe_loads(loads: LoadRange) -> Text {

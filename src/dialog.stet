@@ -108,6 +108,8 @@ fn read_plain_line(question: Str) -> Text? {
 // Shows the text on standard error, or on the terminal if the engineer wouldn't see it there. A
 // warning isn't a complaint, so it has no bearing on the exit code.
 pub fn warn(text: Str) {
+  claim if succeeds { io.print_error(text) called or Console.print(text) called }
+
   if not is_interactive() or Terminal.is_terminal(:error) { return io.print_error(text) }
   terminal.take_over_output(() => Console.print(text)) catch terminal.NoTerminal(_) {
     io.print_error(text)

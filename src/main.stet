@@ -24,6 +24,10 @@ claim never uses CurveFile.read except [Workbench.open]
 // No load is answered, and no edit is offered, except where the claims below see it.
 claim never uses report.answer except [answer_load]
 claim never uses answer_load except [answer_lines]
+claim never uses band_report.answer except [answer_bands]
+claim never uses answer_bands except [answer_lines]
+claim never uses workbench.wants_to_replace except [workbench.offer]
+claim never uses dialog.warn except [workbench.offer]
 claim never uses workbench.offer except [workbench.mend, Workbench.edit_curve]
 
 // Finds every steady temperature of a fan curve, for heat loads typed one per line.
@@ -48,6 +52,16 @@ const bands_usage =
 fn answer_lines(edit bench: Workbench, edit engineer: Dialog) {
   // The load is the line that was just typed, and the curve is the one that the latest edit left.
   claim before answer_load(curve, typed, _) {
+    (last Dialog.read_line returned some(line) and typed == line.trim())
+      and if Workbench.edit_curve called {
+        last Workbench.edit_curve(edited, _) returned _ and curve == edited.in_use.curve
+      } else {
+        curve == (old bench).in_use.curve
+      }
+  }
+
+  // The same goes for the bands and their range.
+  claim before answer_bands(curve, typed, _) {
     (last Dialog.read_line returned some(line) and typed == line.trim())
       and if Workbench.edit_curve called {
         last Workbench.edit_curve(edited, _) returned _ and curve == edited.in_use.curve
@@ -81,8 +95,22 @@ const spaces = ascii_set(" \t")
 fn words_of(typed: Str) -> List<Str> { typed.split_in(spaces).filter(word => not word.is_empty()) }
 
 fn answer_bands(curve: Curve, typed: Str, edit engineer: Dialog) {
+  // A range gets its whole answer, and nothing else is printed.
+  claim io.printed()
+    == if load_range.parse(words_of(typed)[1..]) is some(range) {
+      band_report.answer(curve, range).flat_map(line => "{line}\n".bytes)
+    } else {
+      []
+    }
+
   range = load_range.parse(words_of(typed)[1..]) else return engineer.complain(bands_usage)
-  for line in band_report.answer(curve, range) { Console.print(line) }
+  print_lines(band_report.answer(curve, range))
+}
+
+fn print_lines(lines: [Text]) {
+  claim io.printed() == lines.flat_map(line => "{line}\n".bytes)
+
+  for line in lines { Console.print(line) }
 }
 
 fn answer_load(curve: Curve, typed: Str, edit engineer: Dialog) {
@@ -99,7 +127,7 @@ fn answer_load(curve: Curve, typed: Str, edit engineer: Dialog) {
     return
   }
 
-  for line in report.answer(curve, load) { Console.print(line) }
+  print_lines(report.answer(curve, load))
 }
 
 fn run(path: Path) -> u8 {

@@ -9,6 +9,8 @@ pub data Stretch { first: Size, last: Size }
 
 // Returns the stretches to list under each band, coolest first. The bands must be in order.
 pub fn to_blame(curve: Curve, all: [Band<Verdict>]) -> List<List<Stretch>> {
+  claim result.size == all.size
+
   var blamed = List.filled(all.size, List<Stretch>())
   for stretch in falling(curve) {
     met = load_range.from_to(

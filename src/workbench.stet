@@ -52,6 +52,9 @@ fn mend(take file: CurveFile, edit engineer: Dialog) -> Workbench? {
   claim before revise(text, _) { text == (old file).known }
   claim before offer(edited, _, _, _) { adds_no_garbled_line(edited.text, (old file).known) }
 
+  // No curve is in use, so every load that hunts is new.
+  claim before offer(_, previous, _, _) { previous is none }
+
   if not wants_to_mend(edit engineer) { return none }
   in_use = try revise(file.known, edit engineer)
   if offer(in_use, none, edit file, edit engineer) { Workbench { file, in_use } } else { none }
@@ -79,6 +82,9 @@ pub fn Workbench.edit_curve(edit self, edit engineer: Dialog) {
 
   // Nor is one with a garbled line that the curve in use doesn't have.
   claim before offer(edited, _, _, _) { adds_no_garbled_line(edited.text, (old self).in_use.text) }
+
+  // The warning compares the edit with the curve in use.
+  claim before offer(_, previous, _, _) { previous == (old self).in_use.curve }
 
   if revise(@in_use.text, edit engineer) is some(edited)
       and not @is_used_and_saved(edited)
@@ -118,6 +124,15 @@ fn offer(edited: Version, previous: Curve?, edit file: CurveFile, edit engineer:
       last wants_to_replace(has_other_changes, _) returned true
         and has_other_changes
         and last dialog.is_interactive returned true
+    }
+  }
+
+  // The question comes after this edit's warning, if it has one, and after no other.
+  claim before wants_to_replace(_, _) {
+    if band_report.warning(edited.curve, previous) is some(text) {
+      dialog.warn.calls.size == 1 and last dialog.warn(shown) returned _ and shown == text
+    } else {
+      dialog.warn never called
     }
   }
 
