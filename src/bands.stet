@@ -128,8 +128,6 @@ fn loads_left(from: Point, to: Point) -> LoadRange? {
     }
   } by {
     segment.ends_give_the_slope(from, to, load)
-    exact.order_is_transitive(start, load, end)
-    exact.order_is_transitive(end, load, start)
   }
 
   match from.cooling.compare(to.cooling) {

@@ -361,8 +361,6 @@ spec fn meetings_ended(sides: [Order], end: Int) -> Int {
 proof fn meetings_are_counted(curve: Curve, load: Ratio, sides: [Order]) {
   require are_sides(curve, load, sides)
   claim meetings_ended(sides, sides.size) == count_before(curve, load, sides.size)
-
-  prove every i in 0..sides.size { ends_a_meeting(sides, i) == ends_at(curve, load, i) }
 }
 
 proof fn lone_one_is_stable(
@@ -388,6 +386,7 @@ proof fn lone_one_is_stable(
     if meets_without_rise(curve, load, i) { first - 1 <= i <= last }
   }
 
+  // So the segments on either side of the meeting's first point decide.
   prove found.is_stable()
     == not (meets_without_rise(curve, load, first - 1) or meets_without_rise(curve, load, first))
 }

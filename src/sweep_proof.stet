@@ -67,6 +67,8 @@ proof fn taken_steps_give_depth(
 
   prove every i in 0..steps.size { steps[i].edge.is_under(load) == (i < taken) } by {
     load_range.a_load_separates_edges(loads.low, steps[i].edge, load)
+
+    // The next step is above the load, and so are all that follow it.
     if taken < steps.size {
       load_range.a_load_separates_edges(steps[taken].edge, loads.high, load)
       load_range.a_load_separates_edges(steps[i].edge, steps[taken].edge, load)
@@ -77,7 +79,6 @@ proof fn taken_steps_give_depth(
     total(steps[..taken], layer) == total_under(steps, layer, load)
   } by {
     prove total_under(steps[taken..], layer, load) == 0
-    prove total_under(steps[..taken], layer, load) == total(steps[..taken], layer)
   }
 }
 
