@@ -70,6 +70,18 @@ These hold for any curve and load, with numbers of any size. They rely on the cl
 - Each line has its equilibrium's temperatures, and says "stable" or "not stable" as it was found to be.
 - A printed fraction has the exact value. That holds because each reduction is checked as the program runs, which panics if a common factor isn't one.
 
+**Bands**
+- The range is all loads, or exactly those from your first number to your second. Any other words after `bands` are refused.
+- Every load in the range is in exactly one band, and no other load is in any. The bands are lowest first, and neighbors never share a verdict.
+- A band's verdict agrees with the equilibria that are found if you type any one of its loads: whether there are none, one or several, whether a lone one is stable, and which side the cooling is on if there's none.
+- The bands are for the curve in use. Each is printed, in order, with the stretches that were chosen for it, and nothing else is. Choosing the stretches and wording the lines are only tested.
+
+**The warning about an edit**
+- Its ranges hold exactly the loads that have several equilibria on the edited curve and not on the curve in use, each in one range. When you mend the file at the start, they hold every load that has several.
+- If there are such loads, the warning is printed once before you're asked, with a line for each range. Otherwise it isn't printed.
+
+The bands and the warning rest on one sort, whose order is checked on every call, which panics if it's wrong.
+
 **Replacing the curve**
 - The curve in use always has strictly increasing temperatures. It's the one that the file held at the start, or else the latest one that you accepted. That includes one that you mend at the start.
 - The editor starts from the curve in use, and the curve that you're asked about is one that it saved. If `edit` gives a curve that isn't rejected, and whose text differs, you're asked about it.
@@ -81,6 +93,9 @@ These hold for any curve and load, with numbers of any size. They rely on the cl
 ## What's only tested
 
 - That each line arrives as you typed or piped it, which lines are commands, and that every other line that isn't blank is taken as a load.
+- How a `bands` line is split into words, and how each band is worded, including its verdict and the `<`, `<=` or `=` at its ends. The warning's ranges are worded in the same way.
+- Which falling stretches are listed under a band, and that the warning's ranges are lowest first and as wide as they can be.
+- That the warning appears on your terminal wherever the output goes, and on standard error in a pipe.
 - The keys at a terminal, including that y and n mean yes and no there, and history and pasting.
 - That each bad byte from the editor arrives as U+FFFD, and that its line endings arrive unchanged.
 - That your latest rejected edit is kept until you decline to mend it.
@@ -90,4 +105,4 @@ These hold for any curve and load, with numbers of any size. They rely on the cl
 - That a change made elsewhere is seen. One that another program makes in the instant of a save can be missed.
 - That a save reaches the file that you named, with the right mode, and that it keeps one whole curve through a crash, a failing disk or a second engineer's save.
 
-The equilibria are also compared with a model that walks along small curves, and whole sessions with a model of the curve in use and its file. The built program is run on 200,000 segments, on an edit of as many lines, and on a load of 20,000 digits.
+The equilibria are also compared with a model that walks along small curves, and whole sessions with a model of the curve in use and its file. The bands, their stretches and the warning are compared with models that try one load at a time. The built program is run on 200,000 segments, on an edit of as many lines, on the bands and the warning for 200,000 points, and on a load of 20,000 digits.
