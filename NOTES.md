@@ -1,5 +1,8 @@
 # Notes
 
+## Open questions
+- **Should a load be rounded even where that makes its line untrue?** The ticket on plain decimals asks for two places in every figure, but that would break rules 1 to 4, 10 and 11, which it doesn't name. If cooling peaks at 130.126 W, a band that hunts would end at `<= 130.13 W`, where a typed load doesn't hunt. An edit that deepens a dip from 100 to 99.999 W would warn of `100 <= load < 100 W`, and 99.999 W would get `100 W: 1 equilibrium` although 100 W has two. So for now those figures are plain decimals with all of their places, and the rest are rounded.
+
 ## Rules that must always hold
 1. Every temperature that I'm given has cooling exactly equal to my load, on the straight line between its two neighboring points.
 2. No steady temperature is missed, and a flat stretch that matches my load is given whole.
@@ -19,6 +22,10 @@
 - No number has a range or a limit on its digits. Temperature and duty are in the engineer's own units, and duty affects no answer.
 - An equilibrium is only stable if cooling rises on both sides of it. So a peak, a dip and a flat stretch are not stable, even a flat stretch between two rises. At an end of the curve, its one segment decides.
 - The value after `~` is rounded to the nearest hundredth, and to the even one if it's halfway.
+- Watts and duty are written as decimals, with no `~`, exponent or trailing zeros, and zero has no sign. If the decimal never ends, the figure is written like a temperature, except that an answer's heading has no `~` part.
+- A falling stretch's cooling and duty are rounded like the value after `~`, so its two ends may read the same.
+- The ends of a band or of a warning's range are never rounded, including those that I type after `bands`.
+- The load that heads an answer is only rounded if the answer is just as true of the rounded load: neither has an equilibrium, and they're on the same side of the curve. The answer is always worked out for the load that I typed.
 - A load with no equilibrium is told whether cooling is above or below it on the whole curve.
 - Only spaces and tabs separate the words of a `bands` line. A line whose first word is `bands` and that has no valid range is refused with the usage, which doesn't repeat the line.
 - The warning about an edit compares it with the curve in use, whatever the file holds by then. It's shown once for each edit, even if the question has to be repeated.
