@@ -142,3 +142,35 @@ pub fn Fraction.approximation(self) -> Text? {
   sign = if hundredths.negative { "-" } else { "" }
   "{sign}{digits[..digits.size - 2]}.{digits[digits.size - 2..]}"
 }
+
+// Writes the exact value as a decimal with no trailing zeros, as in 97.5 or 40, or returns none if
+// that decimal never ends.
+pub fn Fraction.decimal(self) -> Text? {
+  claim if result is some(text) {
+    numerals.meaning(text) is some(written) and written.equals(@value())
+  }
+
+  places = @enough_places()
+  division = @numerator.mul(Integer.from_int(10).pow(places)).div_rem_floor(@denominator)
+    else panic("a denominator isn't zero")
+  if division.remainder.is_zero() { write_decimal(division.quotient, places) } else { none }
+}
+
+// A decimal that ends needs a place for each 2 or for each 5 in its denominator, whichever is more.
+// Each 5 takes over two bits, which bounds their count without a division.
+fn Fraction.enough_places(self) -> Size {
+  twos = @denominator.magnitude.trailing_zeros() else panic("a denominator isn't zero")
+  max(twos, (@denominator.magnitude.bit_length() - twos) / 2)
+}
+
+// Writes the number with its last `places` digits after the point, less any trailing zeros.
+fn write_decimal(scaled: Integer, places: Size) -> Text {
+  digits = scaled.magnitude.decimal().pad_start(places + 1, '0')
+  point = digits.size - places
+  var end = digits.size
+  while end > point and digits[end - 1] == '0' { end -= 1 }
+
+  whole = digits[..point]
+  unsigned = if end == point { "{whole}" } else { "{whole}.{digits[point..end]}" }
+  if scaled.negative { "-{unsigned}" } else { unsigned }
+}

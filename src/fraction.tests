@@ -70,3 +70,50 @@ test "an approximation is the nearest hundredth" (above: i16, below: Denominator
     expect text.replace(".", "").to_int() == Int(above).mul_div(100, below, :half_even)
   }
 }
+
+test "a decimal is exact, however the value was written" {
+  (typed, written) = each(
+    ("97.50", "97.5"),
+    ("195/2", "97.5"),
+    ("21/6", "3.5"),
+    ("100.0", "100"),
+    (".25", "0.25"),
+    ("-0.50", "-0.5"),
+    ("-0.0", "0"),
+    ("0/7", "0"),
+    ("-0.0000001", "-0.0000001"),
+    ("1/1024", "0.0009765625"),
+    ("1/3125", "0.00032"),
+    ("12345678901234567890123.40", "12345678901234567890123.4"),
+  )
+  expect number(typed).decimal() == written
+}
+
+// The model is long division. With these denominators, a decimal that ends has at most 9 places.
+fn by_long_division(above: Int, below: Denominator) -> Text? {
+  var places = "", remainder = above.abs() % below
+  while remainder != 0 {
+    if places.size == 9 { return none }
+    places.add_int(remainder * 10 / below)
+    remainder = remainder * 10 % below
+  }
+
+  sign = if above < 0 { "-" } else { "" }
+  "{sign}{above.abs() / below}{if places.is_empty() { "" } else { "." }}{places}"
+}
+
+test "a decimal agrees with long division" (above: i16) {
+  for below in 1..=1000 {
+    expect number("{above}/{below}").decimal() == by_long_division(above, below)
+  }
+}
+
+test "a decimal ends after any count of twos and fives, unless there's another factor" (
+  twos: u8,
+  fives: u8,
+) {
+  below = Integer.from_int(2).pow(twos).mul(Integer.from_int(5).pow(fives))
+  value = number("7/{below.mul_int(7)}")
+  expect value.decimal() is some(text) and number(text).compare(value) == :equal
+  expect number("1/{below.mul_int(7)}").decimal() is none
+}
