@@ -1,6 +1,7 @@
 // Words the bands of load.
 import ./bands { Verdict }
 import ./curve { Curve }
+import ./fraction { Fraction }
 import ./load_range { LoadRange }
 import ./report { show }
 import ./stretches { Stretch }
@@ -42,15 +43,16 @@ fn describe_band(curve: Curve, band: Band<Verdict>, blamed: [Stretch]) -> List<T
   [heading] + blamed.map(stretch => describe_stretch(curve, stretch))
 }
 
+// The ends aren't rounded, since that would put the loads next to them in the wrong band.
 fn describe_loads(loads: LoadRange) -> Text {
   match (loads.low, loads.high) {
-    (:below(low), :above(high)) if low.compare(high) is :equal => "load = {show(low)} W"
-    (:below(low), :above(high)) => "{show(low)} <= load <= {show(high)} W"
-    (:below(low), :below(high)) => "{show(low)} <= load < {show(high)} W"
-    (:above(low), :above(high)) => "{show(low)} < load <= {show(high)} W"
-    (:above(low), :below(high)) => "{show(low)} < load < {show(high)} W"
-    (:bottom, :below(high)) => "load < {show(high)} W"
-    (:above(low), :top) => "load > {show(low)} W"
+    (:below(low), :above(high)) if low.compare(high) is :equal => "load = {figure(low)} W"
+    (:below(low), :above(high)) => "{figure(low)} <= load <= {figure(high)} W"
+    (:below(low), :below(high)) => "{figure(low)} <= load < {figure(high)} W"
+    (:above(low), :above(high)) => "{figure(low)} < load <= {figure(high)} W"
+    (:above(low), :below(high)) => "{figure(low)} < load < {figure(high)} W"
+    (:bottom, :below(high)) => "load < {figure(high)} W"
+    (:above(low), :top) => "load > {figure(low)} W"
     else => panic("a curve meets its lowest and highest cooling, and no load beyond them")
   }
 }
@@ -66,6 +68,9 @@ table describe_verdict(verdict: Verdict) -> Str {
 fn describe_stretch(curve: Curve, stretch: Stretch) -> Text {
   (from, to) = (curve.points[stretch.first], curve.points[stretch.last])
   temperatures = "{show(from.temperature)} to {show(to.temperature)}"
-  cooling = "{show(from.cooling)} to {show(to.cooling)} W"
-  "  {temperatures}: cooling falls from {cooling}, duty {show(from.duty)} to {show(to.duty)}"
+  cooling = "{figure(from.cooling)} to {figure(to.cooling)} W"
+  "  {temperatures}: cooling falls from {cooling}, duty {figure(from.duty)} to {figure(to.duty)}"
 }
+
+// Writes watts or a duty, without rounding.
+fn figure(number: Fraction) -> Text { number.decimal() else show(number) }

@@ -158,24 +158,130 @@ test "bands are cut to the range before their stretches are chosen" with scenari
   })
 }
 
-test "a stretch may be under several bands, and fractions are written like temperatures"
-    with scenarios {
+test "a stretch may be under several bands, and its watts and duty are decimals" with scenarios {
   with_tool(() => {
     write_file("fan.curve", "20 20 290\n25 30 300\n40 50.5 97.5\n121/3 60 110\n")
     expect run_command("fan.curve", input: "bands\n") == CommandResult {
       stdout: """
-        load < 195/2 (~97.50) W: no equilibrium, cooling is above the load
-        load = 195/2 (~97.50) W: 1 equilibrium, not stable
-        195/2 (~97.50) < load <= 110 W: several equilibria, WARNING: the cabinet could hunt between them
-          25 to 40: cooling falls from 300 to 195/2 (~97.50) W, duty 30 to 101/2 (~50.50)
+        load < 97.5 W: no equilibrium, cooling is above the load
+        load = 97.5 W: 1 equilibrium, not stable
+        97.5 < load <= 110 W: several equilibria, WARNING: the cabinet could hunt between them
+          25 to 40: cooling falls from 300 to 97.5 W, duty 30 to 50.5
         110 < load < 290 W: 1 equilibrium, not stable
         290 <= load < 300 W: several equilibria, WARNING: the cabinet could hunt between them
-          25 to 40: cooling falls from 300 to 195/2 (~97.50) W, duty 30 to 101/2 (~50.50)
+          25 to 40: cooling falls from 300 to 97.5 W, duty 30 to 50.5
         load = 300 W: 1 equilibrium, not stable
         load > 300 W: no equilibrium, cooling is below the load
 
         """,
     }
+  })
+}
+
+test "measurements that are decimals come back as decimals" with scenarios {
+  with_tool(() => {
+    write_file(
+      "fan.curve",
+      "25 20 60.2\n30 30 110.7\n35 30 135.1\n40 55.5 240.1\n44 70.5 228.4\n48 85 310.9\n55 100 420.3\n",
+    )
+    input = "bands\n231.7\n"
+    expect run_command("fan.curve", input) == CommandResult {
+      stdout: """
+        load < 60.2 W: no equilibrium, cooling is above the load
+        60.2 <= load < 228.4 W: 1 equilibrium, stable
+        228.4 <= load <= 240.1 W: several equilibria, WARNING: the cabinet could hunt between them
+          40 to 44: cooling falls from 240.1 to 228.4 W, duty 55.5 to 70.5
+        240.1 < load <= 420.3 W: 1 equilibrium, stable
+        load > 420.3 W: no equilibrium, cooling is below the load
+        231.7 W: 3 equilibria, WARNING: the cabinet could hunt between them
+          198/5 (~39.60): stable, cooling rises
+          1672/39 (~42.87): not stable, cooling falls
+          1104/25 (~44.16): stable, cooling rises
+
+        """,
+    }
+  })
+}
+
+test "a load is written by its value, however it was typed" with scenarios {
+  with_tool(() => {
+    write_file("fan.curve", stalling)
+    input = "97.50\n195/2\n160.0\n.25\n-0.50\n-0.0\n300.05\n220/3\n12345678901234567890123.40\n"
+    expect run_command("fan.curve", input) == CommandResult {
+      stdout: """
+        97.5 W: 1 equilibrium
+          355/12 (~29.58): stable, cooling rises
+        97.5 W: 1 equilibrium
+          355/12 (~29.58): stable, cooling rises
+        160 W: 1 equilibrium
+          50 to 60: not stable, cooling is flat
+        0.25 W: no equilibrium, cooling is above the load on the whole curve
+        -0.5 W: no equilibrium, cooling is above the load on the whole curve
+        0 W: no equilibrium, cooling is above the load on the whole curve
+        300.05 W: no equilibrium, cooling is below the load on the whole curve
+        220/3 W: 1 equilibrium
+          230/9 (~25.56): stable, cooling rises
+        12345678901234567890123.4 W: no equilibrium, cooling is below the load on the whole curve
+
+        """,
+    }
+  })
+}
+
+test "the ends of a range are decimals too" with scenarios {
+  with_tool(() => {
+    write_file("fan.curve", stalling)
+    input = "bands 99.50 521/4\nbands 160.10 160.1\nbands -.05 40.00\n"
+    expect run_command("fan.curve", input) == CommandResult {
+      stdout: """
+        99.5 <= load < 100 W: 1 equilibrium, stable
+        100 <= load <= 130 W: several equilibria, WARNING: the cabinet could hunt between them
+          35 to 45: cooling falls from 130 to 100 W, duty 40 to 60
+        130 < load <= 130.25 W: 1 equilibrium, stable
+        load = 160.1 W: 1 equilibrium, stable
+        -0.05 <= load < 40 W: no equilibrium, cooling is above the load
+        load = 40 W: 1 equilibrium, stable
+
+        """,
+    }
+  })
+}
+
+test "a figure whose decimal never ends is still a fraction" with scenarios {
+  with_tool(() => {
+    write_file("fan.curve", "20 20 40.5\n35 100/3 400/3\n121/3 62.5 97.25\n50 70 160\n")
+    input = "bands\n"
+    expect run_command("fan.curve", input) == CommandResult {
+      stdout: """
+        load < 40.5 W: no equilibrium, cooling is above the load
+        40.5 <= load < 97.25 W: 1 equilibrium, stable
+        97.25 <= load <= 400/3 (~133.33) W: several equilibria, WARNING: the cabinet could hunt between them
+          35 to 121/3 (~40.33): cooling falls from 400/3 (~133.33) to 97.25 W, duty 100/3 (~33.33) to 62.5
+        400/3 (~133.33) < load <= 160 W: 1 equilibrium, stable
+        load > 160 W: no equilibrium, cooling is below the load
+
+        """,
+    }
+  })
+}
+
+test "a band's ends aren't rounded, so each agrees with its typed load" with scenarios {
+  with_tool(() => {
+    write_file("fan.curve", "0 0 0\n1 0 100.004\n2 0 99.999\n3 0 200\n")
+    bands = run_command("fan.curve", input: "bands 0.001 150.126\n").stdout
+    expect bands.lines().filter(line => not line.starts_with(" ")) == [
+      "0.001 <= load < 99.999 W: 1 equilibrium, stable",
+      "99.999 <= load <= 100.004 W: several equilibria, WARNING: the cabinet could hunt between them",
+      "100.004 < load <= 150.126 W: 1 equilibrium, stable",
+    ]
+
+    answers = run_command("fan.curve", input: "99.998\n99.999\n100.004\n100.005\n").stdout
+    expect answers.lines().filter(line => not line.starts_with(" ")) == [
+      "99.998 W: 1 equilibrium",
+      "99.999 W: 2 equilibria, WARNING: the cabinet could hunt between them",
+      "100.004 W: 2 equilibria, WARNING: the cabinet could hunt between them",
+      "100.005 W: 1 equilibrium",
+    ]
   })
 }
 
@@ -811,9 +917,23 @@ test "the warning has a whole line for each band of new loads, and isn't repeate
     tiny = "1/1{"0".repeat(2000)}"
     write_file("fan.curve", example)
     write_file("typed", "0 0 0\n1 0 140.5\n2 0 {tiny}\n3 0 200\n")
-    lines = "  {tiny} (~0.00) <= load < 100 W\n  130 < load <= 281/2 (~140.50) W\n"
+    lines = "  0.{"0".repeat(1999)}1 <= load < 100 W\n  130 < load <= 140.5 W\n"
     expect run_command("fan.curve", input: "edit\nmaybe\nn\n")
       == CommandResult { exit_code: 1, stdout: kept, stderr: warning_heading + lines + unanswered }
+  })
+}
+
+test "the warning's loads are exact decimals, and the edit is saved as it was written"
+    with scenarios {
+  with_tool(() => {
+    (cooling, lowest) =
+      each(("90.5", "90.5"), ("181/2", "90.5"), ("99.9990", "99.999"), ("290/3", "290/3 (~96.67)"))
+    edited = example.replace("45 60 100", "45 60.1250001 {cooling}")
+    write_file("fan.curve", example)
+    write_file("typed", edited)
+    expect run_command("fan.curve", input: "edit\ny\n")
+      == CommandResult { stdout: replaced, stderr: "{warning_heading}  {lowest} <= load < 100 W\n" }
+    expect read_file("fan.curve") == edited
   })
 }
 

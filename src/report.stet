@@ -2,6 +2,7 @@
 import ./curve { Curve }
 import ./equilibria { Equilibrium, Trend }
 import ./fraction { Fraction }
+import ./numerals
 
 // Returns a heading, and then a line for each equilibrium.
 pub fn answer(curve: Curve, load: Fraction) -> List<Text> {
@@ -11,9 +12,10 @@ pub fn answer(curve: Curve, load: Fraction) -> List<Text> {
 
   // The heading counts the equilibria, and warns exactly when there are several.
   claim result[0] == match all.size {
-    0 => "{load} W: no equilibrium, {why_none(curve, load)}"
-    1 => "{load} W: 1 equilibrium"
-    else => "{load} W: {all.size} equilibria, WARNING: the cabinet could hunt between them"
+    0 => "{show_load(load)} W: no equilibrium, {why_none(curve, load)}"
+    1 => "{show_load(load)} W: 1 equilibrium"
+    else =>
+      "{show_load(load)} W: {all.size} equilibria, WARNING: the cabinet could hunt between them"
   }
 
   found = equilibria.find(curve, load)
@@ -23,7 +25,13 @@ pub fn answer(curve: Curve, load: Fraction) -> List<Text> {
     else => "{found.size} equilibria, WARNING: the cabinet could hunt between them"
   }
 
-  ["{load} W: {summary}"] + found.map(describe)
+  ["{show_load(load)} W: {summary}"] + found.map(describe)
+}
+
+fn show_load(load: Fraction) -> Text {
+  claim numerals.meaning(result) is some(written) and written.equals(load.value())
+
+  load.decimal() else "{load}"
 }
 
 // A curve that never meets the load is on one side of it throughout, so any point tells which.

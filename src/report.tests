@@ -10,7 +10,7 @@ const stalling = "20 20 40\n35 40 130\n45 60 100\n50 70 160\n60.5 80 160\n70 100
 
 test "one equilibrium isn't flagged, even if it's an interval" {
   expect answer_text(stalling, "50.5") == """
-    101/2 W: 1 equilibrium
+    50.5 W: 1 equilibrium
       87/4 (~21.75): stable, cooling rises
     """
   expect answer_text(stalling, "160") == """

@@ -18,7 +18,7 @@ cmp expected out
 printf '0 0 0\n1 100 1\n' > line.curve
 nines=$(printf '%020000d' 0 | tr 0 9)
 exact=$nines/1$(printf '%020000d' 0)
-printf '%s W: 1 equilibrium\n  %s (~1.00): stable, cooling rises\n' "$exact" "$exact" > expected
+printf '%s W: 1 equilibrium\n  %s (~1.00): stable, cooling rises\n' "0.$nines" "$exact" > expected
 echo "0.$nines" | "$PROGRAM" line.curve > out
 cmp expected out
 
