@@ -68,8 +68,9 @@ table describe_verdict(verdict: Verdict) -> Str {
 fn describe_stretch(curve: Curve, stretch: Stretch) -> Text {
   (from, to) = (curve.points[stretch.first], curve.points[stretch.last])
   temperatures = "{show(from.temperature)} to {show(to.temperature)}"
-  cooling = "{figure(from.cooling)} to {figure(to.cooling)} W"
-  "  {temperatures}: cooling falls from {cooling}, duty {figure(from.duty)} to {figure(to.duty)}"
+  cooling = "{figure(from.cooling.rounded())} to {figure(to.cooling.rounded())} W"
+  duty = "{figure(from.duty.rounded())} to {figure(to.duty.rounded())}"
+  "  {temperatures}: cooling falls from {cooling}, duty {duty}"
 }
 
 // Writes watts or a duty, without rounding.

@@ -136,11 +136,21 @@ pub proof fn printed_number_reads_back(number: Fraction) {
 // Writes the fraction to two places, as in 43.33, or returns none if it's a whole number.
 pub fn Fraction.approximation(self) -> Text? {
   if @in_lowest_terms().denominator == Integer.from_int(1) { return none }
-  hundredths = @numerator.mul_int(100).div_rounded(@denominator, :half_even)
-    else panic("a denominator isn't zero")
+  hundredths = @nearest_hundredths()
   digits = hundredths.magnitude.decimal().pad_start(3, '0')
   sign = if hundredths.negative { "-" } else { "" }
   "{sign}{digits[..digits.size - 2]}.{digits[digits.size - 2..]}"
+}
+
+fn Fraction.nearest_hundredths(self) -> Integer {
+  @numerator.mul_int(100).div_rounded(@denominator, :half_even)
+    else panic("a denominator isn't zero")
+}
+
+// Rounds to the nearest hundredth, unless the value's decimal never ends.
+pub fn Fraction.rounded(self) -> Fraction {
+  if @decimal() is none { return self }
+  Fraction { numerator: @nearest_hundredths(), denominator: Integer.from_int(100) }
 }
 
 // Writes the exact value as a decimal with no trailing zeros, as in 97.5 or 40, or returns none if

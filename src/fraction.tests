@@ -117,3 +117,20 @@ test "a decimal ends after any count of twos and fives, unless there's another f
   expect value.decimal() is some(text) and number(text).compare(value) == :equal
   expect number("1/{below.mul_int(7)}").decimal() is none
 }
+
+test "rounding takes the nearest hundredth, or the even one if it's halfway" {
+  (typed, written) = each(
+    ("40.125", "40.12"),
+    ("-40.135", "-40.14"),
+    ("70.1250001", "70.13"),
+    ("99.999", "100"),
+    ("55.104", "55.1"),
+    ("-0.005", "0"),
+    ("3/24", "0.12"),
+  )
+  expect number(typed).rounded().decimal() == written
+}
+
+test "a value whose decimal never ends isn't rounded" {
+  expect "{number("220/3").rounded()}" == "220/3"
+}

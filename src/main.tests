@@ -247,6 +247,43 @@ test "the ends of a range are decimals too" with scenarios {
   })
 }
 
+test "a stretch's duty is rounded to the nearest hundredth, or to the even one" with scenarios {
+  with_tool(() => {
+    write_file(
+      "fan.curve",
+      "10 -1 0\n20 -0.004 50\n25 33.335 40\n30 40.125 100\n35 55.104 90\n40 70.1250001 150\n45 99.999 140\n50 100 200\n",
+    )
+    input = "bands 40 150\n"
+    expect run_command("fan.curve", input) == CommandResult {
+      stdout: """
+        40 <= load <= 50 W: several equilibria, WARNING: the cabinet could hunt between them
+          20 to 25: cooling falls from 50 to 40 W, duty 0 to 33.34
+        50 < load < 90 W: 1 equilibrium, stable
+        90 <= load <= 100 W: several equilibria, WARNING: the cabinet could hunt between them
+          30 to 35: cooling falls from 100 to 90 W, duty 40.12 to 55.1
+        100 < load < 140 W: 1 equilibrium, stable
+        140 <= load <= 150 W: several equilibria, WARNING: the cabinet could hunt between them
+          40 to 45: cooling falls from 150 to 140 W, duty 70.13 to 100
+
+        """,
+    }
+  })
+}
+
+test "a stretch's cooling is rounded, and its temperatures are still fractions" with scenarios {
+  with_tool(() => {
+    write_file("fan.curve", "20 20 40\n35.5 40 130.1261234\n45.125 60 99.995\n50 70 160\n")
+    input = "bands 110 120.5\n"
+    expect run_command("fan.curve", input) == CommandResult {
+      stdout: """
+        110 <= load <= 120.5 W: several equilibria, WARNING: the cabinet could hunt between them
+          71/2 (~35.50) to 361/8 (~45.12): cooling falls from 130.13 to 100 W, duty 40 to 60
+
+        """,
+    }
+  })
+}
+
 test "a figure whose decimal never ends is still a fraction" with scenarios {
   with_tool(() => {
     write_file("fan.curve", "20 20 40.5\n35 100/3 400/3\n121/3 62.5 97.25\n50 70 160\n")

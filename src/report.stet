@@ -12,7 +12,7 @@ pub fn answer(curve: Curve, load: Fraction) -> List<Text> {
 
   // The heading counts the equilibria, and warns exactly when there are several.
   claim result[0] == match all.size {
-    0 => "{show_load(load)} W: no equilibrium, {why_none(curve, load)}"
+    0 => "{show_load(rounded_if_harmless(curve, load))} W: no equilibrium, {why_none(curve, load)}"
     1 => "{show_load(load)} W: 1 equilibrium"
     else =>
       "{show_load(load)} W: {all.size} equilibria, WARNING: the cabinet could hunt between them"
@@ -25,7 +25,22 @@ pub fn answer(curve: Curve, load: Fraction) -> List<Text> {
     else => "{found.size} equilibria, WARNING: the cabinet could hunt between them"
   }
 
-  ["{show_load(load)} W: {summary}"] + found.map(describe)
+  // An equilibrium's cooling is exactly the load, so it would be untrue of a rounded one.
+  named = if found.is_empty() { rounded_if_harmless(curve, load) } else { load }
+  ["{show_load(named)} W: {summary}"] + found.map(describe)
+}
+
+// Rounds a load that has no equilibrium, unless that would take it onto the curve or across it.
+fn rounded_if_harmless(curve: Curve, load: Fraction) -> Fraction {
+  spec is_below = equilibria.is_below_throughout(curve, load.value())
+  spec is_above = equilibria.is_above_throughout(curve, load.value())
+  claim if is_below { equilibria.is_below_throughout(curve, result.value()) }
+  claim if is_above { equilibria.is_above_throughout(curve, result.value()) }
+
+  rounded = load.rounded()
+  if rounded.compare(load) is :equal { return load }
+  side = curve.points[0].cooling.compare(load)
+  if curve.points.all(point => point.cooling.compare(rounded) == side) { rounded } else { load }
 }
 
 fn show_load(load: Fraction) -> Text {

@@ -40,6 +40,33 @@ test "a load with no equilibrium is told which side it's on" {
     == "-1 W: no equilibrium, cooling is above the load on the whole curve"
 }
 
+test "a load is only rounded if its answer is as true of the rounded load" {
+  (curve_text, typed, written) = each(
+    (stalling, "300.126", "300.13"),
+    (stalling, "39.995", "39.995"),
+    (stalling, "300.004", "300.004"),
+    (stalling, "-0.004", "0"),
+    (stalling, "1000/3", "1000/3"),
+    (stalling, "99.999", "99.999"),
+    (stalling, "231.7041", "231.7041"),
+    ("0 0 1.001\n1 0 1.002", "1.003", "1.003"),
+  )
+  expect answer_text(curve_text, typed).cut(' ').0 == written
+}
+
+// These are so close together that rounding often takes a load past a point.
+type Milliwatts = Int where -20 <= it <= 20
+type Coolings = List<Milliwatts> where 2 <= it.size <= 4
+
+test "typing the load that heads an answer gives that same answer" (coolings: Coolings) {
+  var curve_text = ""
+  for index, cooling in coolings { curve_text.add("{index} 0 {cooling}/1000\n") }
+  for milliwatts in -30..=30 {
+    first = answer_text(curve_text, "{milliwatts}/1000")
+    expect answer_text(curve_text, first.cut(' ').0) == first
+  }
+}
+
 test "each shape that a curve can have where it touches the load" {
   (before, after, expected) = each(
     (4, 4, "1: not stable, cooling peaks"),
