@@ -3,6 +3,7 @@ import ./bands { Verdict }
 import ./curve { Curve }
 import ./fraction { Fraction }
 import ./load_range { LoadRange }
+import ./numerals
 import ./report { show }
 import ./stretches { Stretch }
 import ./sweep { Band }
@@ -74,4 +75,9 @@ fn describe_stretch(curve: Curve, stretch: Stretch) -> Text {
 }
 
 // Writes watts or a duty, without rounding.
-fn figure(number: Fraction) -> Text { number.decimal() else show(number) }
+fn figure(number: Fraction) -> Text {
+  claim result == show(number)
+    or (numerals.meaning(result) is some(written) and written.equals(number.value()))
+
+  number.decimal() else show(number)
+}

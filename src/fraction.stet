@@ -149,6 +149,14 @@ fn Fraction.nearest_hundredths(self) -> Integer {
 
 // Rounds to the nearest hundredth, unless the value's decimal never ends.
 pub fn Fraction.rounded(self) -> Fraction {
+  spec value = @value()
+  claim if @decimal() is none {
+    result == self
+  } else {
+    result.value().below == 100
+      and big.is_rounded_quotient(result.value().above, 100 * value.above, value.below, :half_even)
+  }
+
   if @decimal() is none { return self }
   Fraction { numerator: @nearest_hundredths(), denominator: Integer.from_int(100) }
 }
@@ -163,7 +171,19 @@ pub fn Fraction.decimal(self) -> Text? {
   places = @enough_places()
   division = @numerator.mul(Integer.from_int(10).pow(places)).div_rem_floor(@denominator)
     else panic("a denominator isn't zero")
-  if division.remainder.is_zero() { write_decimal(division.quotient, places) } else { none }
+  if not division.remainder.is_zero() { return none }
+
+  text = write_decimal(division.quotient, places)
+  spec scaled = Ratio { above: division.quotient.value(), below: big.power(10, places) }
+  prove scaled.equals(@value())
+  prove numerals.meaning(text) is some(written) and written.equals(@value()) by {
+    if numerals.meaning(text) is some(read) {
+      exact.order_is_transitive(read, scaled, @value())
+      exact.order_is_transitive(@value(), scaled, read)
+    }
+  }
+
+  text
 }
 
 // A decimal that ends needs a place for each 2 or for each 5 in its denominator, whichever is more.
@@ -175,11 +195,29 @@ fn Fraction.enough_places(self) -> Size {
 
 // Writes the number with its last `places` digits after the point, less any trailing zeros.
 fn write_decimal(scaled: Integer, places: Size) -> Text {
+  claim numerals.meaning(result) is some(written)
+    and written.is_valid()
+    and written.equals(Ratio { above: scaled.value(), below: big.power(10, places) })
+
   digits = scaled.magnitude.decimal().pad_start(places + 1, '0')
+  spec unpadded = decimal(scaled.magnitude.value())
+  proof decimal_back(scaled.magnitude.value())
+  proof numerals.leading_zeros_add_nothing(places + 1 - unpadded.char_count(), unpadded)
+  prove numerals.is_digits(digits)
+  prove numerals.number(digits) == scaled.magnitude.value()
   point = digits.size - places
   var end = digits.size
-  while end > point and digits[end - 1] == '0' { end -= 1 }
+  while end > point and digits[end - 1] == '0' {
+    invariant point <= end <= digits.size
+    invariant numerals.number(digits.bytes[..end]) * big.power(10, places)
+      == scaled.magnitude.value() * big.power(10, end - point)
 
+    prove numerals.number(digits.bytes[..end]) == 10 * numerals.number(digits.bytes[..end - 1])
+    prove big.power(10, end - point) == 10 * big.power(10, end - 1 - point)
+    end -= 1
+  }
+
+  proof numerals.decimal_reads_back(digits.bytes[..end], point)
   whole = digits[..point]
   unsigned = if end == point { "{whole}" } else { "{whole}.{digits[point..end]}" }
   if scaled.negative { "-{unsigned}" } else { unsigned }

@@ -26,11 +26,11 @@ pub spec fn unsigned_meaning(text: [u8]) -> Ratio? {
   Ratio { above: number(whole + places), below: big.power(10, places.size) }
 }
 
-spec fn is_digits(text: [u8]) -> Bool {
+pub spec fn is_digits(text: [u8]) -> Bool {
   text.size > 0 and every c in text { '0' <= c <= '9' }
 }
 
-spec fn number(digits: [u8]) -> Int { value_of_digits(digits, 10) }
+pub spec fn number(digits: [u8]) -> Int { value_of_digits(digits, 10) }
 
 pub proof fn whole_number_reads_back(whole: Int) {
   claim meaning(signed_decimal(whole)) == Ratio { above: whole, below: 1 }
@@ -47,4 +47,36 @@ pub proof fn ratio_reads_back(above: Int, below: Int) {
 
   (top, bottom) = (decimal(above.abs()), decimal(below))
   prove unsigned_meaning(top + ['/'] + bottom) == Ratio { above: above.abs(), below }
+}
+
+pub proof fn leading_zeros_add_nothing(count: Int, digits: [u8]) {
+  claim number(repeated_byte('0', count) + digits) == number(digits)
+  decreases max(count, 0) + digits.size
+
+  if digits.size > 0 {
+    leading_zeros_add_nothing(count, digits[..digits.size - 1])
+  } else if count > 0 {
+    leading_zeros_add_nothing(count - 1, digits)
+  }
+}
+
+pub proof fn decimal_reads_back(digits: [u8], point: Int) {
+  require is_digits(digits), 0 < point <= digits.size
+
+  spec unsigned = if point == digits.size {
+    digits
+  } else {
+    digits[..point] + ['.'] + digits[point..]
+  }
+
+  spec below = big.power(10, digits.size - point)
+  claim meaning(unsigned) == Ratio { above: number(digits), below }
+  claim meaning(['-'] + unsigned) == Ratio { above: -number(digits), below }
+
+  prove unsigned.cut('/') == (unsigned, none)
+  prove digits.cut('.') == (digits, none)
+  prove (digits[..point] + ['.'] + digits[point..]).cut('.')
+    == (digits[..point], some(digits[point..]))
+  prove digits[..point] + digits[point..] == digits
+  prove unsigned_meaning(unsigned) == Ratio { above: number(digits), below }
 }

@@ -34,6 +34,7 @@ pub fn answer(curve: Curve, load: Fraction) -> List<Text> {
 fn rounded_if_harmless(curve: Curve, load: Fraction) -> Fraction {
   spec is_below = equilibria.is_below_throughout(curve, load.value())
   spec is_above = equilibria.is_above_throughout(curve, load.value())
+  claim result == load or result == load.rounded()
   claim if is_below { equilibria.is_below_throughout(curve, result.value()) }
   claim if is_above { equilibria.is_above_throughout(curve, result.value()) }
 
