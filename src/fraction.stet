@@ -201,19 +201,15 @@ fn write_decimal(scaled: Integer, places: Size) -> Text {
 
   digits = scaled.magnitude.decimal().pad_start(places + 1, '0')
   spec unpadded = decimal(scaled.magnitude.value())
-  proof decimal_back(scaled.magnitude.value())
   proof numerals.leading_zeros_add_nothing(places + 1 - unpadded.char_count(), unpadded)
-  prove numerals.is_digits(digits)
-  prove numerals.number(digits) == scaled.magnitude.value()
   point = digits.size - places
   var end = digits.size
   while end > point and digits[end - 1] == '0' {
-    invariant point <= end <= digits.size
+    // The digits that are left, with the places that are left, still have the same value.
     invariant numerals.number(digits.bytes[..end]) * big.power(10, places)
       == scaled.magnitude.value() * big.power(10, end - point)
 
     prove numerals.number(digits.bytes[..end]) == 10 * numerals.number(digits.bytes[..end - 1])
-    prove big.power(10, end - point) == 10 * big.power(10, end - 1 - point)
     end -= 1
   }
 

@@ -74,9 +74,4 @@ pub proof fn decimal_reads_back(digits: [u8], point: Int) {
   claim meaning(['-'] + unsigned) == Ratio { above: -number(digits), below }
 
   prove unsigned.cut('/') == (unsigned, none)
-  prove digits.cut('.') == (digits, none)
-  prove (digits[..point] + ['.'] + digits[point..]).cut('.')
-    == (digits[..point], some(digits[point..]))
-  prove digits[..point] + digits[point..] == digits
-  prove unsigned_meaning(unsigned) == Ratio { above: number(digits), below }
 }
