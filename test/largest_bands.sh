@@ -44,3 +44,16 @@ awk -v hunts="$hunts" 'BEGIN {
 }' > expected
 echo bands | timeout 60 "$PROGRAM" swings.curve > out
 cmp expected out
+
+# The same stalls from a logger, with seven places. Only a stretch's figures are rounded.
+awk '{ print $1, "50.1250000", $3 ".1261234" }' stalls.curve > logged.curve
+awk -v hunts="$hunts" 'BEGIN {
+  for (i = 1; i < 199999; i += 2) {
+    low = 10 * i; high = low + 10
+    printf "%d.1261234 <= load <= %d.1261234 W: %s\n", low, high, hunts
+    printf "  %d to %d: cooling falls from %d.13 to %d.13 W, duty 50.12 to 50.12\n", i, i + 1, high, low
+    if (i < 199997) printf "%d.1261234 < load < %d.1261234 W: 1 equilibrium, stable\n", high, high + 10
+  }
+}' > expected
+echo 'bands 10.1261234 1999980.1261234' | timeout 60 "$PROGRAM" logged.curve > out
+cmp expected out
