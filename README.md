@@ -38,16 +38,33 @@ Type `edit` to change the curve again, `help` for a reminder, and `quit` or Ctrl
 
     printf '110\n160\n' | out/fan-curve stalling.curve
 
-If an edit would let the cabinet hunt at loads where the curve in use doesn't, you're shown those loads just before the question, and may still say yes or no. Changing `45 60 100` to `45 60 90` in the example gives:
+If an edit would let the cabinet hunt at loads where the curve in use doesn't, you're shown those loads just before the question, and may still say yes or no. Changing `45 60 100` to `45 60 90.5` in the example gives:
 
     WARNING: this edit lets the cabinet hunt at new loads
-      90 <= load < 100 W
+      90.5 <= load < 100 W
 
 When you mend the file at the start, every load that hunts is new. In a pipe, the warning goes to standard error. Neither it nor a band that could hunt changes the exit code.
 
 **Careful with `edit` in a pipe.** The editor shares the pipe's input, so it can use up the loads that follow. They then get no answer, and if the editor exits with 0, nothing says so.
 
 Have your editor save in UTF-8. A bad byte can't be told from a U+FFFD that you typed, so there's one rule for both: an edit is rejected if one of its lines holds either, and the curve in use has no such line, character for character. When you mend the file at the start, the edit is compared with the file's text. A file that already holds U+FFFD still opens, and you can edit its other lines.
+
+## How figures are written
+
+A temperature is an exact fraction, with its value to two places after it unless it's whole, as in `95/2 (~47.50)`.
+
+Watts and duty are plain decimals, such as `228.4`, `0.25` and `-0.5`, with no trailing zeros or exponent, and no sign on zero. The value decides, so `97.50` and `195/2` both give `97.5`. If the decimal never ends, the figure stays a fraction: `220/3` in an answer's heading, and `220/3 (~73.33)` elsewhere.
+
+A falling stretch's cooling and duty are rounded to the nearest hundredth, and to the even one if it's halfway, so 40.125 is `40.12` and 99.999 is `100`. But a load keeps all of its places where rounding could mislead you about it:
+- **The ends of a band, or of a warning's range,** are never rounded. A rounded end would put the loads next to it in the wrong band.
+- **The load that heads an answer** isn't rounded if it has an equilibrium, since the temperatures are for exactly that load. One that has none is rounded, unless that would take it onto the curve or across it.
+
+If the example's peak of 130 W were 130.1261234 W, you'd see:
+
+    100 <= load <= 130.1261234 W: several equilibria, WARNING: the cabinet could hunt between them
+      35 to 45: cooling falls from 130.13 to 100 W, duty 40 to 60
+
+Nothing is rounded in working out an answer, or in your curve's file.
 
 ## What's proved
 
@@ -67,8 +84,10 @@ These hold for any curve and load, with numbers of any size. They rely on the cl
 **Printing the answer**
 - An answer is for the load that was just typed, on the curve in use. It's a heading and a line for each equilibrium, and nothing else.
 - The heading has their count, and has the warning exactly when there are several. If there's none, it rightly says which side of the load all of the curve's points are on.
+- The heading's load is exactly the one that you typed. If that has no equilibrium, it may be the rounded load instead, which is then on the same side of all of the curve's points.
 - Each line has its equilibrium's temperatures, and says "stable" or "not stable" as it was found to be.
 - A printed fraction has the exact value. That holds because each reduction is checked as the program runs, which panics if a common factor isn't one.
+- A plain decimal has exactly the value that it's written for, and rounding gives the nearest hundredth, or the even one if it's halfway.
 
 **Bands**
 - The range is all loads, or exactly those from your first number to your second. Any other words after `bands` are refused.
@@ -94,6 +113,7 @@ The bands and the warning rest on one sort, whose order is checked on every call
 
 - That each line arrives as you typed or piped it, which lines are commands, and that every other line that isn't blank is taken as a load.
 - How a `bands` line is split into words, and how each band is worded, including its verdict and the `<`, `<=` or `=` at its ends. The warning's ranges are worded in the same way.
+- Which figures are written as decimals and which are rounded, including that the ends of a band or a warning's range aren't. Also that a decimal has no trailing zeros or signed zero.
 - Which falling stretches are listed under a band, and that the warning's ranges are lowest first and as wide as they can be.
 - That the warning appears on your terminal wherever the output goes, and on standard error in a pipe.
 - The keys at a terminal, including that y and n mean yes and no there, and history and pasting.
@@ -105,4 +125,4 @@ The bands and the warning rest on one sort, whose order is checked on every call
 - That a change made elsewhere is seen. One that another program makes in the instant of a save can be missed.
 - That a save reaches the file that you named, with the right mode, and that it keeps one whole curve through a crash, a failing disk or a second engineer's save.
 
-The equilibria are also compared with a model that walks along small curves, and whole sessions with a model of the curve in use and its file. The bands, their stretches and the warning are compared with models that try one load at a time. The built program is run on 200,000 segments, on an edit of as many lines, on the bands and the warning for 200,000 points, and on a load of 20,000 digits.
+The equilibria are also compared with a model that walks along small curves, and whole sessions with a model of the curve in use and its file. The bands, their stretches and the warning are compared with models that try one load at a time, and decimals with long division. The built program is run on 200,000 segments, on an edit of as many lines, on the bands and the warning for 200,000 points, and on a load of 20,000 digits.
