@@ -86,40 +86,42 @@ These hold for any curve and load, with numbers of any size. They rely on the cl
 - The heading has their count, and has the warning exactly when there are several. If there's none, it rightly says which side of the load all of the curve's points are on.
 - The heading's load is exactly the one that you typed. If that has no equilibrium, it may be the rounded load instead, which is then on the same side of all of the curve's points.
 - Each line has its equilibrium's temperatures, and says "stable" or "not stable" as it was found to be.
-- A printed fraction has the exact value. That holds because each reduction is checked as the program runs, which panics if a common factor isn't one.
-- A plain decimal has exactly the value that it's written for, and rounding gives the nearest hundredth, or the even one if it's halfway.
+- A printed fraction has the exact value. Reducing it is checked on every call, and the program panics if that goes wrong.
+- Writing a figure as a plain decimal doesn't change its value. Where watts or a duty are rounded first, it's to the nearest hundredth, or the even one if it's halfway.
 
 **Bands**
 - The range is all loads, or exactly those from your first number to your second. Any other words after `bands` are refused.
 - Every load in the range is in exactly one band, and no other load is in any. The bands are lowest first, and neighbors never share a verdict.
 - A band's verdict agrees with the equilibria that are found if you type any one of its loads: whether there are none, one or several, whether a lone one is stable, and which side the cooling is on if there's none.
-- The bands are for the curve in use. Each is printed, in order, with the stretches that were chosen for it, and nothing else is. Choosing the stretches and wording the lines are only tested.
+- The bands are for the curve in use, and are printed in order.
 
 **The warning about an edit**
 - Its ranges hold exactly the loads that have several equilibria on the edited curve and not on the curve in use, each in one range. When you mend the file at the start, they hold every load that has several.
-- If there are such loads, the warning is printed once before you're asked, with a line for each range. Otherwise it isn't printed.
+- If there are such loads, the warning is printed before you're asked. Otherwise it isn't printed.
 
-The bands and the warning rest on one sort, whose order is checked on every call, which panics if it's wrong.
+For both the bands and the warning, what's proved is the ranges and verdicts that are worked out. That the printed lines show each of them, with the right figures, is only tested. Both rely on a sort whose order is checked on every call, and the program panics if it's wrong.
 
 **Replacing the curve**
-- The curve in use always has strictly increasing temperatures. It's the one that the file held at the start, or else the latest one that you accepted. That includes one that you mend at the start.
-- The editor starts from the curve in use, and the curve that you're asked about is one that it saved. If `edit` gives a curve that isn't rejected, and whose text differs, you're asked about it.
-- You're never asked about an edit that has U+FFFD in a line that the curve in use lacks (or the file, when you mend it at the start), so no such edit is used or saved. An edit is only rejected for that, or for not being a curve.
+- The curve in use always has strictly increasing temperatures. It's the one that the file held at the start, or else the latest edit that you accepted, including one that mends the file at the start.
+- The editor starts from the curve in use, and the curve that you're asked about is one that it saved.
+- An edit is never used or saved if it has a new line with U+FFFD in it. A line is new if it isn't in the curve in use, or in the file when you mend it at the start. An edit is only rejected for that, or for not being a curve.
 - A curve is only accepted, and the file only written, after a yes to the question about replacing it. What's written is that curve's text, and a yes leads to a try at saving it, with the one exception below.
-- In a pipe or on a dumb terminal, the first line that says y, yes, n or no, in either case, decides the question. On any other terminal, the proof stops at Stet's prompt library: only its yes counts, and it's given no default.
+- In a pipe or on a dumb terminal, the first line that says y, yes, n or no, in capitals or not, decides the question. On any other terminal, Stet's prompt library reads your answer, and is given no default. How it reads the keys is only tested.
 - If the file is seen to have been changed elsewhere, it's only overwritten at a terminal, after the question that says so. A piped session leaves it alone.
+
+You should be asked about every edit that changes the curve and isn't rejected, and see the question on your terminal. Neither is proved. **If standard output and standard error both go to a file, the questions go there too**, so your yes can overwrite a change that you weren't told of. See [REVIEWS.md](REVIEWS.md).
 
 ## What's only tested
 
 - That each line arrives as you typed or piped it, which lines are commands, and that every other line that isn't blank is taken as a load.
-- How a `bands` line is split into words, and how each band is worded, including its verdict and the `<`, `<=` or `=` at its ends. The warning's ranges are worded in the same way.
+- How a `bands` line is split into words, and the line for each band, stretch and range of a warning: its figures, its verdict, and the `<`, `<=` or `=` at its ends.
 - Which figures are written as decimals and which are rounded, including that the ends of a band or a warning's range aren't. Also that a decimal has no trailing zeros or signed zero.
 - Which falling stretches are listed under a band, and that the warning's ranges are lowest first and as wide as they can be.
 - That the warning appears on your terminal wherever the output goes, and on standard error in a pipe.
 - The keys at a terminal, including that y and n mean yes and no there, and history and pasting.
 - That each bad byte from the editor arrives as U+FFFD, and that its line endings arrive unchanged.
 - That your latest rejected edit is kept until you decline to mend it.
-- That the questions and the editor appear on your terminal, even if the answers go to a file.
+- That you're asked about each valid edit, and that the questions and the editor appear on your terminal, even if the answers go to a file. For the questions, that's only tested with standard error left on the terminal.
 - That fractions are in lowest terms, the rounded values after `~`, and whether cooling "falls", "peaks" or "dips" at a point that isn't stable.
 - The other messages, the line numbers in a rejection (where CR LF counts once), and the exit codes.
 - That a change made elsewhere is seen. One that another program makes in the instant of a save can be missed.
