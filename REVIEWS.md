@@ -48,3 +48,55 @@ Each of these was seen. They may be as you want them, but could hurt a user.
 - **Editors and terminals:** vim, ed, editors that fail, are killed or delete the draft, Ctrl-C, history, a dumb terminal, and pastes of 2,000 loads.
 - **Size:** `bands` or the warning takes about a second on 200,000 noisy points with seven places. Opening, editing and saving 2,000,000 points takes 5 s, and 500,000 loads take 9 s.
 - **Proofs:** `stet prove` still passed on a scratch copy that drops some edits without asking, leaves the question out of a plain prompt, prints nothing for a band that hunts, and swaps a range's ends. The program does none of these, but README.md shouldn't call them proved.
+
+## 2027-01-07, at d5fb648
+
+A second review of the same code, which looked where the first didn't. The bug above is still open. One more was found, and it only affects the screen. No wrong answer, and no wrong or partial save, was found.
+
+### Bug: with `| tee log`, the prompt scrambles the answers on the screen, and erases parts of long ones
+
+**Input.** At a terminal, run this and type `110` a few times:
+
+    VISUAL=true fan-curve stalling.curve | tee log
+
+For the erasing, run this and type `bands` a few times:
+
+    awk 'BEGIN { for (i = 0; i < 400; i++) print i, 5, 2 * i - 3 * (i % 2) }' > noisy.curve
+    VISUAL=true fan-curve noisy.curve | tee log
+
+**The right answer.** The screen shows each answer as README.md does, with the prompt after it. SPEC.md asks for a program that prints whole lines, and `tee` is the usual way to keep a session's answers while reading them.
+
+**What it did.** It depends on timing. In tmux at 80 columns, 82 of 100 answers to `110` were staggered, mostly like this, with a number split between two rows:
+
+    load> 110
+    110 W: 3 equilibria, WARNING: the cabinet could hunt between them
+                                                                       95/3 (~31.67)
+    : stable, cooling rises
+                             125/3 (~41.67): not stable, cooling falls
+                                                                        275/6 (~45.8
+    3): stable, cooling rises
+
+In 30 answers to `bands` at 100 columns, 19 lines were partly erased. Here the band's loads, `351 <= load <= 352 W`, are gone from the screen:
+
+    load> veral equilibria, WARNING: the cabinet could hunt between them
+
+The file `log` was complete. Neither fault appeared without the pipe, and the answers to `110` were also right with `2>&1 | tee log`.
+
+### For the owner to decide
+
+Each of these was seen. They may be as you want them, but could hurt a user.
+- **With `2> log`, a failed save looks like a good one.** On a read-only file, a yes to `Replace the curve and save it?` shows only `The edited curve is in use.`, and `quit` exits with 0. The edit is then gone, and only `log` says that it wasn't saved.
+- **`quit` doesn't mention a curve that's still unsaved.** The failed save is reported once, when it happens, and no copy of the edit is left.
+- **A `y` that's typed ahead overwrites a colleague's change.** Type `y` and Enter while an editor that doesn't read the terminal is still open. If the file was changed meanwhile, that answers `The file was changed elsewhere` the moment it appears (rule 7).
+- **That question makes you lose one of the two changes.** A yes drops your colleague's, and a no drops yours, with its draft. Closing the terminal at the question about saving drops your edit too.
+- **An editor that returns at once has its work ignored,** as one in its own window does without a flag to wait. The program says only `The previous curve stays in use.` and deletes the draft. What the editor saves later never reaches the curve. README.md doesn't say that the editor has to wait.
+- **A save can change a file's owner and group.** A colleague's file that you may write becomes yours. One with mode 666, in a group that you aren't in, lost that group too.
+
+### What was tried
+
+- **Permissions,** as root without its power to ignore them: a read-only file or folder, a folder that can't be listed, a colleague's file, and a file or draft that becomes unreadable. Each save was whole, or was refused with a message. With that power, a save kept the file's owner, ACL and attributes.
+- **Paths:** `--`, a name that starts with `-`, isn't UTF-8 or has 255 bytes, and `..` after a link. A `TMPDIR` that's empty, missing, relative, a file, or has a space and a quote in it.
+- **Streams:** closed or full outputs, closed input, `/dev/stdin` as the curve, a limit on file size, and a caller that waits for an answer before it closes the input.
+- **Signals:** Ctrl-Z and `fg` in vim, at the question and at the prompt. SIGTERM and a closed terminal, in the editor and at the question. A draft that was saved in an editor that's still open survives both.
+- **Terminals:** 0, 1 and 20 columns, no `TERM`, input left non-blocking, CR LF for Enter, and control characters or two answers in a paste.
+- **Size:** `bands` takes under a second on 200,000 points that are flat, rising, a sawtooth or 100,000 separate stalls, and so does a paste of 50,000 loads. On 200,000 points, 1,000 loads take 11 s. A load on points of 100,000 digits takes 4 s.
