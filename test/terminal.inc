@@ -48,3 +48,12 @@ has_shown() { test "$(count "$1")" -ge "${2:-1}"; }
 
 # Waits until the terminal has been sent the text, as often as a second argument says.
 see() { until_true has_shown "$@"; }
+
+# Runs the function for each kind of terminal and each place for the outputs, which is in `outputs`.
+for_each_setup() {
+  for TERM in xterm dumb; do
+    for outputs in '' '> log' '2> log' '> log 2>&1' '| tee log' '2>&1 | tee log' '2> log | cat'; do
+      "$@"
+    done
+  done
+}
