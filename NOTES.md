@@ -15,6 +15,7 @@
 9. No edit brings a newly garbled line into my curve or its file.
 10. Every load in the range is in exactly one band, whose verdict agrees with what I'm told when I type that load.
 11. Before I'm asked to accept an edit, I'm shown exactly the loads that it would newly let hunt.
+12. At a terminal, I see every question, wherever the outputs go.
 
 ## Other rules
 - A curve needs at least two points, and its file must exist and be UTF-8. A link inside /tmp or `TMPDIR` that leads out of that folder is refused.
@@ -30,6 +31,7 @@
 - Only spaces and tabs separate the words of a `bands` line. A line whose first word is `bands` and that has no valid range is refused with the usage, which doesn't repeat the line.
 - The warning about an edit compares it with the curve in use, whatever the file holds by then. It's shown once for each edit, even if the question has to be repeated.
 - At a terminal, that warning is shown on the terminal even if standard output, standard error or both go to a file.
+- `load>` isn't a question, so it may go to the file that standard error goes to.
 - When a garbled line is compared with the previous ones, its place, its ending and a byte-order mark at the start of the text don't count. It's reported before any other fault in the edit, and its bad bytes are U+FFFD when it's reopened.
 - After a rejection, a terminal offers to reopen the rejected text. If the file itself is rejected at the start and isn't mended, the program ends.
 - A confirmed edit is saved to the file, and one that's declined is dropped. Ctrl-C or the end of the input at a question means no. On a dumb terminal, Ctrl-C ends the program instead, and the edit isn't saved.

@@ -21,12 +21,13 @@ pub fn is_interactive() -> Bool { Terminal.is_terminal(:input) }
 
 // Returns none when the input has ended.
 pub fn Dialog.read_line(edit self) -> Text? {
-  if not is_interactive() { return read_plain_line(label) }
+  if not is_interactive() { return read_plain_line() }
   while @submitted.is_empty() {
     typed = terminal.prompt(screen => with screen_io.ScreenIo = screen {
       @line_editor.read()
     }) catch terminal.NoTerminal(_) {
-      return read_plain_line(label)
+      _ = Stderr.write(label)
+      return read_plain_line()
     }
 
     match typed {
@@ -88,32 +89,40 @@ fn Dialog.confirm_plainly(edit self, question: Str) -> Bool {
     }
   }
 
-  while read_plain_line("{question} [y/n] ") is some(line) {
+  loop {
+    if is_interactive() { show_or_log("{question} [y/n] ") }
+    line = read_plain_line() else return false
     match line.trim().lower_ascii() {
       "y" | "yes" => return true
       "n" | "no" => return false
       else => @complain("expected y or n in answer to: {question}")
     }
   }
-
-  false
 }
 
-// This is for a pipe, or for a terminal that can't be drawn on, which is shown the question.
-fn read_plain_line(question: Str) -> Text? {
-  if is_interactive() { _ = Stderr.write(question) }
-  (try io.read_stdin_line(system.no_limit)).utf8_lossy()
+// This is for a pipe, or for a terminal that can't be drawn on.
+fn read_plain_line() -> Text? { (try io.read_stdin_line(system.no_limit)).utf8_lossy() }
+
+// Writes the text on the terminal, wherever the outputs go. Returns false if that can't be done.
+fn show(text: Str) -> Bool {
+  if Terminal.is_terminal(:error) { return Stderr.write(text) is :done }
+  terminal.take_over_output(() => io.write_stdout(text)) catch _ { return false }
+  true
 }
 
-// Shows the text on standard error, or on the terminal if the engineer wouldn't see it there. A
-// warning isn't a complaint, so it has no bearing on the exit code.
+// Standard error is the best that's left if the terminal can't be opened.
+fn show_or_log(text: Str) {
+  if not show(text) { _ = Stderr.write(text) }
+}
+
+// Shows the text on the terminal, or on standard error in a pipe. A warning isn't a complaint, so
+// it has no bearing on the exit code.
 pub fn warn(text: Str) {
-  claim if succeeds { io.print_error(text) called or Console.print(text) called }
-
-  if not is_interactive() or Terminal.is_terminal(:error) { return io.print_error(text) }
-  terminal.take_over_output(() => Console.print(text)) catch terminal.NoTerminal(_) {
-    io.print_error(text)
+  claim if succeeds {
+    io.print_error(text) called or show_or_log("{text}\n") called
   }
+
+  if is_interactive() { show_or_log("{text}\n") } else { io.print_error(text) }
 }
 
 // Prints one line on standard error, with any control characters escaped.
