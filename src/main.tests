@@ -814,6 +814,20 @@ test "two engineers don't overwrite each other's curves unasked" with scenarios 
   })
 }
 
+test "a yes that's typed ahead doesn't overwrite a change that was made elsewhere" with scenarios {
+  with_tool(() => {
+    write_file("fan.curve", example)
+    tool = start_command(each("", "TERM=dumb ") + "fan.curve", has_terminal: true)
+    press(tool, "", "load>")
+    write_file("typed", deeper)
+    write_file("fan.curve", "{example}80 100 400\n")
+    tool.type_text("edit\ry\r")
+    wait(1s)
+    expect screen(tool).contains("The file was changed elsewhere")
+    expect read_file("fan.curve") == "{example}80 100 400\n"
+  })
+}
+
 test "a script's yes doesn't overwrite a change that was made elsewhere" with scenarios {
   with_tool(() => {
     (first, second) = (start_command("fan.curve"), start_command("fan.curve"))
