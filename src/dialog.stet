@@ -48,6 +48,14 @@ spec fn was_told_yes() -> Bool {
   last io.read_stdin_line returned some(line) and is_yes(line.utf8_lossy())
 }
 
+spec fn is_overwrite(line: Str) -> Bool { line.trim().lower_ascii() == "overwrite" }
+
+// True if the latest line that was read, by the line editor or plainly, is the word overwrite.
+pub spec fn was_told_to_overwrite() -> Bool {
+  (last prompt.Input.read returned :text(line) and is_overwrite(line))
+    or (last io.read_stdin_line returned some(line) and is_overwrite(line.utf8_lossy()))
+}
+
 // Asks until the answer is yes or no. Ctrl-C and the end of the input count as no.
 pub fn Dialog.confirm(edit self, question: Str) -> Bool {
   claim if succeeds and result { last prompt.confirm returned true or was_told_yes() }

@@ -127,6 +127,13 @@ fn offer(edited: Version, previous: Curve?, edit file: CurveFile, edit engineer:
     }
   }
 
+  // And only for a word that's no answer to any other question.
+  claim before CurveFile.save(_, seen, _) {
+    if seen.bytes is some(bytes) and bytes != (old file).known.bytes {
+      dialog.was_told_to_overwrite()
+    }
+  }
+
   // The question comes after this edit's warning, if it has one, and after no other.
   claim before wants_to_replace(_, _) {
     if band_report.warning(edited.curve, previous) is some(text) {
