@@ -10,7 +10,7 @@
 4. No equilibrium is listed twice, and my load is flagged exactly when it has several separate ones.
 5. A curve whose temperatures don't strictly increase is never used, and my previous curve stays in use.
 6. My curve and its file are replaced only after I say yes.
-7. A change that was made to the file elsewhere is only overwritten after I'm asked about it at a terminal.
+7. A change that was made to the file elsewhere is only overwritten after I'm shown the question about it at a terminal, and answer `overwrite`.
 8. Every point that I write on a line of its own is in the curve, or the curve is rejected, however its lines end.
 9. No edit brings a newly garbled line into my curve or its file.
 10. Every load in the range is in exactly one band, whose verdict agrees with what I'm told when I type that load.
@@ -37,8 +37,10 @@
 - A confirmed edit is saved to the file, and one that's declined is dropped. Ctrl-C or the end of the input at a question means no. On a dumb terminal, Ctrl-C ends the program instead, and the edit isn't saved.
 - If the editor exits with an error, the previous curve stays, and the message says where any changes were left. If that happens while a rejected edit is being mended, that edit is kept, and the engineer is asked again whether to mend it.
 - A confirmed curve that can't be saved is still used, and the next `edit` offers to save it again. A curve that was read from a pipe or a device can be edited, but never saved.
-- `edit` opens the curve in use, and doesn't reread the file. If the file was changed elsewhere, the question says that a yes will overwrite that. If it was deleted, a yes makes it again, with the mode that the umask gives any new file. A file that still exists keeps its mode.
+- `edit` opens the curve in use, and doesn't reread the file. If the file was deleted, a yes makes it again, with the mode that the umask gives any new file. A file that still exists keeps its mode.
 - An edit that changes nothing doesn't offer to restore a file that was deleted or changed elsewhere.
+- Any answer may be typed ahead, even `overwrite`, which is read once its question is on the screen.
+- If the terminal can't be opened, as under `setsid` with both outputs redirected, the questions go to standard error. The one about overwriting then counts as answered no, with a message.
 - A pipe never overwrites a change that was made elsewhere. Its `y` puts the curve in use, but the file is left alone, with a message and exit code 1.
 - In a pipe, `edit` still runs the editor, which shares the input, so that a script can drive `ed`. If the curve was changed and is valid, the lines that follow are read as the answer until one is y or n.
 - History lasts for one session. A paste of several lines is answered line by line.

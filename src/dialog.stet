@@ -56,6 +56,8 @@ pub spec fn was_told_to_overwrite() -> Bool {
     or (last io.read_stdin_line returned some(line) and is_overwrite(line.utf8_lossy()))
 }
 
+pub spec fn was_shown(question: Str) -> Bool { show("{question}\n") returned true }
+
 // Asks until the answer is yes or no. Ctrl-C and the end of the input count as no.
 pub fn Dialog.confirm(edit self, question: Str) -> Bool {
   claim if succeeds and result { last prompt.confirm returned true or was_told_yes() }
@@ -106,6 +108,49 @@ fn Dialog.confirm_plainly(edit self, question: Str) -> Bool {
       else => @complain("expected y or n in answer to: {question}")
     }
   }
+}
+
+// Asks at a terminal until the answer is overwrite or no. A y isn't enough, since it may have been
+// typed ahead for another question. Ctrl-C and the end of the input count as no.
+pub fn Dialog.confirm_overwrite(edit self, question: Str) -> Bool {
+  claim if succeeds and result { was_shown(question) and was_told_to_overwrite() }
+
+  // No answer is read unless the question is on the terminal.
+  claim before read_reply(_) { was_shown(question) }
+
+  // The first answer counts, and only a no, or no reply, is taken for no.
+  claim before read_reply(_) {
+    not any read_reply(_) returned some(line) { is_overwrite(line) or is_no(line) }
+  }
+
+  claim if succeeds and not result {
+    last show returned false
+      or (last read_reply returned reply and if reply is some(line) { is_no(line) })
+  }
+
+  while show("{question}\n") {
+    line = read_reply("Type overwrite for yes, or n for no: ") else return false
+    match line.trim().lower_ascii() {
+      "overwrite" => return true
+      "n" | "no" => return false
+      else => @complain("expected overwrite or n")
+    }
+  }
+
+  @complain("the edit is dropped, since the terminal couldn't be asked: {question}")
+  false
+}
+
+fn read_reply(hint: Str) -> Text? {
+  var input = prompt.Input.new(hint, [])
+  typed = terminal.prompt(screen => with screen_io.ScreenIo = screen {
+    input.read()
+  }) catch terminal.NoTerminal(_) {
+    show_or_log(hint)
+    return read_plain_line()
+  }
+
+  if typed is :text(line) { line } else { none }
 }
 
 // This is for a pipe, or for a terminal that can't be drawn on.

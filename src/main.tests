@@ -19,6 +19,11 @@ const rejection = "fan-curve: the curve is rejected: line 2: the temperature mus
 const question = "Replace the curve and save it?"
 const unanswered = "fan-curve: expected y or n in answer to: {question}\n"
 
+const overwrite = """
+  The file was changed elsewhere. Replace the curve, and overwrite that?
+  Type overwrite for yes, or n for no:
+  """
+
 const replaced = "The edited curve is in use.\n"
 const kept = "The previous curve stays in use.\n"
 
@@ -808,8 +813,8 @@ test "two engineers don't overwrite each other's curves unasked" with scenarios 
     expect screen(second).contains("the curve couldn't be saved")
     expect read_file("fan.curve") == first_curve
 
-    press(second, "edit\r", "and overwrite that? [y/n]")
-    press(second, "y\r", "{replaced}load>")
+    press(second, "edit\r", overwrite)
+    press(second, "overwrite\r", "{replaced}load>")
     expect read_file("fan.curve") == second_curve
   })
 }
@@ -825,6 +830,66 @@ test "a yes that's typed ahead doesn't overwrite a change that was made elsewher
     wait(1s)
     expect screen(tool).contains("The file was changed elsewhere")
     expect read_file("fan.curve") == "{example}80 100 400\n"
+  })
+}
+
+// Leaves a terminal at the question about overwriting the gentle curve, which is now the steep one.
+fn ask_to_overwrite(settings: Str) -> HostProcess {
+  tool = start_command("{settings}fan.curve", has_terminal: true)
+  press(tool, "", "load>")
+  write_file("fan.curve", steep)
+  write_file("typed", "{gentle}# Mine.\n")
+  press(tool, "edit\r", overwrite)
+  tool
+}
+
+test "only the word overwrite is a yes to overwriting, and others are asked about again"
+    with scenarios {
+  with_tool(() => {
+    tool = ask_to_overwrite(each("", "TERM=dumb "))
+    for word in ["y", "YES", "", "o", "overwrite it", "quit"] {
+      press_afresh(tool, "{word}\r", "fan-curve: expected overwrite or n\n{overwrite}")
+      expect read_file("fan.curve") == steep
+    }
+
+    press(tool, each("overwrite\r", "OVERWRITE\r", " OverWrite \r"), "{replaced}load>")
+    expect read_file("fan.curve") == "{gentle}# Mine.\n"
+  })
+}
+
+test "a no, Ctrl-C or Ctrl-D keeps a change that was made elsewhere" with scenarios {
+  with_tool(() => {
+    (settings, keys) = each(
+      ("", "n\r"),
+      ("", "No\r"),
+      ("", "overwrite\u{3}"),
+      ("", "\u{4}"),
+      ("TERM=dumb ", "n\r"),
+      ("TERM=dumb ", "NO\r"),
+    )
+    tool = ask_to_overwrite(settings)
+    press(tool, keys, "{kept}load>")
+    press(tool, "100\r", "{gentle_answer}load>")
+    expect read_file("fan.curve") == steep
+  })
+}
+
+test "the word overwrite is no answer to another question, or in a pipe" with scenarios {
+  with_tool(() => {
+    write_file("typed", steep)
+    tool = start_command("TERM=dumb fan.curve", has_terminal: true)
+    press(tool, "", "{question} [y/n]")
+    press_afresh(tool, "overwrite\r", "{question} [y/n]")
+    expect read_file("fan.curve") == gentle
+
+    script = start_command("fan.curve")
+    wait(1s)
+    write_file("fan.curve", example)
+    write_file("typed", steep)
+    script.type_text("edit\noverwrite\nn\nquit\n")
+    expect script.wait_for_exit(5s) == 1 and script.stdout() == kept
+    expect script.stderr() == "fan-curve: expected y or n in answer to: {overwrite.lines()[0]}\n"
+    expect read_file("fan.curve") == example
   })
 }
 
@@ -1025,9 +1090,8 @@ test "the warning compares with the curve in use, and not with the file or a dec
 
     write_file("fan.curve", deeper)
     write_file("typed", deeper)
-    overwrite = "The file was changed elsewhere. Replace the curve, and overwrite that? [y/n]"
     press(tool, "edit\r", deeper_warning + overwrite)
-    press(tool, "y\r", "{replaced}load>")
+    press(tool, "overwrite\r", "{replaced}load>")
 
     write_file("typed", example.replace("45 60 100", "45 60 85"))
     press(tool, "edit\r", "{warning_heading}  85 <= load < 90 W\n{question} [y/n]")
@@ -1075,7 +1139,7 @@ fn Model.revise(edit self, tool: HostProcess, edited: Sample, reply: Reply) {
 
   seen = @file
   is_changed = seen is some(sample) and sample != @known
-  press_afresh(tool, "edit\r", if is_changed { "overwrite that? [y/n]" } else { "save it? [y/n]" })
+  press_afresh(tool, "edit\r", if is_changed { overwrite } else { "save it? [y/n]" })
   expect read_file("shown") == @in_use.text
 
   match reply {
@@ -1085,7 +1149,7 @@ fn Model.revise(edit self, tool: HostProcess, edited: Sample, reply: Reply) {
     :yes_after_another_save(sample) => @save_elsewhere(sample)
   }
 
-  press_afresh(tool, "y\r", "{replaced}load>")
+  press_afresh(tool, if is_changed { "overwrite\r" } else { "y\r" }, "{replaced}load>")
   set_disk_fault(:ok)
   @in_use = edited
   if reply is not :yes_on_a_full_disk and @file == seen { (@file, @known) = (edited, edited) }

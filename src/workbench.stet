@@ -78,7 +78,7 @@ pub fn Workbench.edit_curve(edit self, edit engineer: Dialog) {
   }
 
   // A rejected edit is never offered.
-  claim before wants_to_replace(_, _) { last validate returned some(_) }
+  claim before wants_to_replace(_, _, _) { last validate returned some(_) }
 
   // Nor is one with a garbled line that the curve in use doesn't have.
   claim before offer(edited, _, _, _) { adds_no_garbled_line(edited.text, (old self).in_use.text) }
@@ -114,28 +114,28 @@ fn offer(edited: Version, previous: Curve?, edit file: CurveFile, edit engineer:
   claim if succeeds and result {
     CurveFile.save called
       or (last CurveFile.has_other_changes returned true
-        and last dialog.is_interactive returned false)
+        and last wants_to_replace(_, is_at_terminal, _) returned true
+        and not is_at_terminal)
   }
 
-  // A change that was made elsewhere is only overwritten if the question said so, and an engineer
-  // was there to read it.
+  claim before wants_to_replace(_, is_at_terminal, _) {
+    last dialog.is_interactive returned found and is_at_terminal == found
+  }
+
+  // A change that was made elsewhere is only overwritten if the terminal showed the question that
+  // says so, and the engineer typed a word that's no answer to any other.
   claim before CurveFile.save(_, seen, _) {
     if seen.bytes is some(bytes) and bytes != (old file).known.bytes {
-      last wants_to_replace(has_other_changes, _) returned true
+      last wants_to_replace(has_other_changes, is_at_terminal, _) returned true
         and has_other_changes
-        and last dialog.is_interactive returned true
-    }
-  }
-
-  // And only for a word that's no answer to any other question.
-  claim before CurveFile.save(_, seen, _) {
-    if seen.bytes is some(bytes) and bytes != (old file).known.bytes {
-      dialog.was_told_to_overwrite()
+        and is_at_terminal
+        and dialog.was_shown(overwrite_question)
+        and dialog.was_told_to_overwrite()
     }
   }
 
   // The question comes after this edit's warning, if it has one, and after no other.
-  claim before wants_to_replace(_, _) {
+  claim before wants_to_replace(_, _, _) {
     if band_report.warning(edited.curve, previous) is some(text) {
       dialog.warn.calls.size == 1 and last dialog.warn(shown) returned _ and shown == text
     } else {
@@ -146,10 +146,11 @@ fn offer(edited: Version, previous: Curve?, edit file: CurveFile, edit engineer:
   if band_report.warning(edited.curve, previous) is some(text) { dialog.warn(text) }
   seen = file.look()
   is_changed = file.has_other_changes(seen)
-  if not wants_to_replace(is_changed, edit engineer) { return false }
+  is_at_terminal = dialog.is_interactive()
+  if not wants_to_replace(is_changed, is_at_terminal, edit engineer) { return false }
 
   // A script's yes was written without knowing of the change.
-  if is_changed and not dialog.is_interactive() {
+  if is_changed and not is_at_terminal {
     engineer.complain("the curve wasn't saved, since the file was changed elsewhere")
     return true
   }
@@ -161,22 +162,28 @@ fn offer(edited: Version, previous: Curve?, edit file: CurveFile, edit engineer:
   true
 }
 
-fn wants_to_replace(has_other_changes: Bool, edit engineer: Dialog) -> Bool {
-  claim Dialog.confirm.calls.size <= 1
-  claim if succeeds { result == (last Dialog.confirm returned true) }
+const overwrite_question = "The file was changed elsewhere. Replace the curve, and overwrite that?"
+
+fn wants_to_replace(has_other_changes: Bool, is_at_terminal: Bool, edit engineer: Dialog) -> Bool {
+  claim Dialog.confirm.calls.size + Dialog.confirm_overwrite.calls.size <= 1
+  claim if succeeds {
+    result
+      == if has_other_changes and is_at_terminal {
+        last Dialog.confirm_overwrite returned true
+      } else {
+        last Dialog.confirm returned true
+      }
+  }
+
   claim before Dialog.confirm(_, question) {
     question.starts_with(
       if has_other_changes { "The file was changed" } else { "Replace the curve" }
     )
   }
 
-  engineer.confirm(
-    if has_other_changes {
-      "The file was changed elsewhere. Replace the curve, and overwrite that?"
-    } else {
-      "Replace the curve and save it?"
-    }
-  )
+  if not has_other_changes { return engineer.confirm("Replace the curve and save it?") }
+  if not is_at_terminal { return engineer.confirm(overwrite_question) }
+  engineer.confirm_overwrite(overwrite_question)
 }
 
 spec fn was_saved_by_editor(text: Str) -> Bool {

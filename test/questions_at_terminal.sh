@@ -12,11 +12,28 @@ reply() {
   done
 }
 
+say_yes_early() {
+  until_true test -e opened
+  press 'y\r'
+  see y
+  touch closed
+  see 'The file was changed elsewhere' 2
+  see 'Type overwrite' 2
+  check grep -q '^80 100 400' fan.curve
+  press 'Overwrite\rquit\r'
+}
+
 ask_each_question() {
   cp "$example" fan.curve
   VISUAL=$colleague
   at_terminal "fan fan.curve $outputs" reply 'The file was changed elsewhere' 'n\rquit\r'
   check grep -q '^80 100 400' fan.curve
+
+  cp "$example" fan.curve
+  VISUAL="touch opened; until [ -e closed ]; do sleep 0.02; done; $colleague"
+  rm -f opened closed
+  at_terminal "fan fan.curve $outputs" say_yes_early
+  check cmp deeper.curve fan.curve
 
   echo '20 20 40' > fan.curve
   VISUAL=$deepen
@@ -26,3 +43,10 @@ ask_each_question() {
 }
 
 for_each_setup ask_each_question
+
+# In a session of its own, the program can't open the terminal, so no answer overwrites the change.
+cp "$example" fan.curve
+VISUAL=$colleague
+at_terminal 'setsid -w "$PROGRAM" fan.curve > log 2>&1; echo $? > code' press 'overwrite\rquit\r'
+check grep -q '^80 100 400' fan.curve
+check grep -q 'the edit is dropped' log
