@@ -416,6 +416,65 @@ test "a point isn't hidden by a comment that ends in a lone CR" with scenarios {
   })
 }
 
+fn break_in_comment(line: Int, name: Str) -> Text {
+  "fan-curve: the curve is rejected: line {line}: a comment holds {name}, which some editors show as a line break\n"
+}
+
+test "a file is rejected if a comment holds what some editors show as a line break" with scenarios {
+  with_tool(() => {
+    (text, line, name) = each(
+      ("20 20 40\n35 40 130\n# stall\u{2028}45 60 100\n50 70 160\n", 3, "U+2028"),
+      ("20 20 40\r\n35 40 130 # peak\u{85}45 60 100\r\n50 70 160\r\n", 2, "U+0085"),
+      ("# cabinet\r20 20 40\r\r30 40 100 # full\u{c}", 4, "U+000C"),
+      ("#\u{b}10 10 20\n20 20 40\n30 40 100\n", 1, "U+000B"),
+      ("20 20 40\n30 40 100\n# rack #2\u{2029}40 60 70\n", 3, "U+2029"),
+    )
+    write_file("fan.curve", text)
+    expect run_command("fan.curve", input: "110\nbands\n")
+      == CommandResult { exit_code: 1, stderr: break_in_comment(line, name) }
+  })
+}
+
+test "an edit is rejected for such a break too, and can be mended" with scenarios {
+  with_tool(() => {
+    hidden = "{steep}# stall\u{2028}70 100 300\n"
+    write_file("typed", hidden)
+    expect run_command("fan.curve", input: "edit\n100\n") == CommandResult {
+      exit_code: 1,
+      stdout: kept + gentle_answer,
+      stderr: break_in_comment(4, "U+2028"),
+    }
+
+    expect read_file("fan.curve") == gentle
+
+    write_file("typed", hidden)
+    tool = start_command("fan.curve", has_terminal: true)
+    press(tool, "", "Mend it in the editor? [y/n]")
+    write_file("typed", steep)
+    press(tool, "y\r", "{question} [y/n]")
+    expect read_file("shown") == hidden
+  })
+}
+
+test "a comment may hold other odd characters, and a form feed outside one is a space"
+    with scenarios {
+  with_tool(() => {
+    write_file(
+      "fan.curve",
+      "# \u{c5}\u{2026}\u{2027} 20\u{a0}°C\tinlet\n20 20 40\n\u{c}\n35 40 130\u{c}# peak\n45 60 100\n50 70 160\n",
+    )
+    expect run_command("fan.curve", input: "110\n") == CommandResult {
+      stdout: """
+        110 W: 3 equilibria, WARNING: the cabinet could hunt between them
+          95/3 (~31.67): stable, cooling rises
+          125/3 (~41.67): not stable, cooling falls
+          275/6 (~45.83): stable, cooling rises
+
+        """,
+    }
+  })
+}
+
 test "a rejection counts each LF, CR LF and lone CR as one line" with scenarios {
   with_tool(() => {
     (text, why) = each(
