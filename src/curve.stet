@@ -98,11 +98,22 @@ spec fn is_cooler_row(one: [u8], other: [u8]) -> Bool {
     and cooler.is_below(warmer)
 }
 
-// True if the curve has a point for each row of the text, with none dropped, moved or misread.
+// True if every editor agrees that the line's comment, if it has one, runs to the end of the line.
+spec fn hides_nothing(line: [u8]) -> Bool {
+  opaque
+  if line.cut('#').1 is some(comment) {
+    every n in utf8_chars(comment) { n is not 0x2028 | 0x2029 | 0x85 | 0x0b | 0x0c }
+  }
+}
+
+// True if the curve has a point for each row of the text, with none dropped, moved or misread, and
+// no comment could hide another.
 pub spec fn Curve.is_read_from(self, text: Str) -> Bool {
   opaque
   rows = rows_of(filled_lines(text))
-  @points.size == rows.size and every i in 0..rows.size { is_written_as(@points[i], rows[i]) }
+  @points.size == rows.size
+    and (every i in 0..rows.size { is_written_as(@points[i], rows[i]) })
+    and every line in filled_lines(text) { hides_nothing(line) }
 }
 
 // Reads a point from each line. Blank lines are skipped, and # starts a comment.
