@@ -16,10 +16,12 @@
 10. Every load in the range is in exactly one band, whose verdict agrees with what I'm told when I type that load.
 11. Before I'm asked to accept an edit, I'm shown exactly the loads that it would newly let hunt.
 12. At a terminal, I see every question, wherever the outputs go.
+13. No curve is used that has U+2028, U+2029, U+0085, U+000B or U+000C in a comment.
 
 ## Other rules
 - A curve needs at least two points, and its file must exist and be UTF-8. A link inside /tmp or `TMPDIR` that leads out of that folder is refused.
 - Only LF, CR LF and a lone CR end a curve's line, and a rejection's line numbers count each as one. A CR is never a space between numbers or part of a comment. A lone CR doesn't end a piped load.
+- A rejection for a break in a comment names the first one, and comes before any fault in that line's numbers.
 - No number has a range or a limit on its digits. Temperature and duty are in the engineer's own units, and duty affects no answer.
 - An equilibrium is only stable if cooling rises on both sides of it. So a peak, a dip and a flat stretch are not stable, even a flat stretch between two rises. At an end of the curve, its one segment decides.
 - The value after `~` is rounded to the nearest hundredth, and to the even one if it's halfway.

@@ -9,6 +9,8 @@ Finds every temperature at which a cabinet can settle for a given heat load, as 
 
 A curve file has a point on each line: a temperature, the fan duty, and the cooling in watts. Temperatures must strictly increase. A number can be written as `40`, `-2.5` or `130/3`, and `#` starts a comment. Lines may end in LF, CR LF or a lone CR, in any mix, and a saved curve keeps the endings that the editor gave it. [stalling.curve](stalling.curve) is an example.
 
+A curve is rejected if a comment holds U+2028, U+2029, U+0085, U+000B or U+000C, even at its end. Some editors show those as line breaks, so a point after one would look like part of the curve. The message gives the line and the character.
+
 The curve opens in the editor that `VISUAL` or `EDITOR` names. If you change it, you're asked whether to replace the curve, which also saves it to the file. Then type heat loads in watts, and use the up arrow for earlier ones:
 
     load> 110
@@ -72,7 +74,7 @@ These hold for any curve and load, with numbers of any size. They rely on the cl
 
 **Reading**
 - A number is read as exactly the value that's written, and any other word is refused.
-- A text is read as a curve exactly when it lists two or more points, each as three numbers, and their temperatures strictly increase. The curve then has just those points, in that order.
+- A text is read as a curve exactly when it lists two or more points, each as three numbers, their temperatures strictly increase, and no comment holds one of those five characters. The curve then has just those points, in that order.
 - That holds however its lines end: no point or comment runs on past a CR or an LF.
 
 **Finding the equilibria**
@@ -102,7 +104,7 @@ These hold for any curve and load, with numbers of any size. They rely on the cl
 For both the bands and the warning, what's proved is the ranges and verdicts that are worked out. That the printed lines show each of them, with the right figures, is only tested. Both rely on a sort whose order is checked on every call, and the program panics if it's wrong.
 
 **Replacing the curve**
-- The curve in use always has strictly increasing temperatures. It's the one that the file held at the start, or else the latest edit that you accepted, including one that mends the file at the start.
+- The curve in use always has strictly increasing temperatures, and none of the five characters in a comment. It's the one that the file held at the start, or else the latest edit that you accepted, including one that mends the file at the start.
 - The editor starts from the curve in use, and the curve that you're asked about is one that it saved.
 - An edit is never used or saved if it has a new line with U+FFFD in it. A line is new if it isn't in the curve in use, or in the file when you mend it at the start. An edit is only rejected for that, or for not being a curve.
 - A curve is only accepted, and the file only written, after a yes to the question about replacing it. What's written is that curve's text, and a yes leads to a try at saving it, with the one exception below.
@@ -123,7 +125,7 @@ You should be asked about every edit that changes the curve and isn't rejected, 
 - That your latest rejected edit is kept until you decline to mend it.
 - That you're asked about each valid edit, and that the questions and the editor appear on your terminal, even if the answers go to a file. For the questions, that's only tested with standard error left on the terminal.
 - That fractions are in lowest terms, the rounded values after `~`, and whether cooling "falls", "peaks" or "dips" at a point that isn't stable.
-- The other messages, the line numbers in a rejection (where CR LF counts once), and the exit codes.
+- The other messages, the line numbers in a rejection (where CR LF counts once), the character that it names, and the exit codes.
 - That a change made elsewhere is seen. One that another program makes in the instant of a save can be missed.
 - That a save reaches the file that you named, with the right mode, and that it keeps one whole curve through a crash, a failing disk or a second engineer's save.
 

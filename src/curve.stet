@@ -51,6 +51,7 @@ pub fn Curve.new(take points: List<Point>) -> Curve {
 // Why a text isn't a curve. Lines count from 1.
 pub type Rejection =
   | too_few_points
+  | break_in_comment(line: Int, found: Char)
   | wrong_columns(line: Int)
   | not_a_number(line: Int, word: Text)
   | not_warmer(line: Int, previous_line: Int)
@@ -59,6 +60,10 @@ pub Rejection is Shown {
   fn text(self) -> Text {
     match self {
       :too_few_points => "a curve needs at least two points"
+      :break_in_comment(line, found) => {
+        name = "U+{Int(found).hex(4).upper_ascii()}"
+        "line {line}: a comment holds {name}, which some editors show as a line break"
+      }
       :wrong_columns(line) => "line {line}: expected three numbers: temperature, duty and cooling"
       :not_a_number(line, word) => "line {line}: \"{word}\" isn't a number"
       :not_warmer(line, previous_line) =>
@@ -120,10 +125,12 @@ pub spec fn Curve.is_read_from(self, text: Str) -> Bool {
 pub fn parse(text: Str) -> Curve {
   claim if succeeds { result.is_read_from(text) }
 
-  // A text is accepted exactly when its rows are two or more points, each warmer than the last.
+  // A text is accepted exactly when its rows are two or more points, each warmer than the last,
+  // and its comments hide nothing.
   spec rows = rows_of(filled_lines(text))
   claim succeeds
     == (rows.size >= 2
+      and (every line in filled_lines(text) { hides_nothing(line) })
       and (every row in rows { is_a_point(row) })
       and every i in 1..rows.size { is_cooler_row(rows[i - 1], rows[i]) })
 
@@ -135,7 +142,9 @@ pub fn parse(text: Str) -> Curve {
 
     invariant points.size == done.size
     invariant every i in 0..done.size { is_written_as(points[i], done[i]) }
+    invariant every i in 0..index { hides_nothing(lines[i]) }
 
+    if break_in_comment(line) is some(found) { fail Rejection.break_in_comment(index + 1, found) }
     (content, _) = line.cut('#')
     if content.is_blank() { continue }
     points.push(parse_point(content, index + 1))
@@ -148,6 +157,18 @@ pub fn parse(text: Str) -> Curve {
       :not_warmer(index) => Rejection.not_warmer(line_numbers[index], line_numbers[index - 1])
     }
   }
+}
+
+// Returns the first character of the line's comment that only some editors take for a line break.
+fn break_in_comment(line: Str) -> Char? {
+  claim (result is none) == hides_nothing(line)
+
+  comment = try line.cut('#').1
+  for c in comment.chars {
+    if c is '\u{2028}' | '\u{2029}' | '\u{85}' | '\u{b}' | '\u{c}' { return c }
+  }
+
+  none
 }
 
 fn parse_point(content: Str, line: Int) -> Point {

@@ -56,6 +56,14 @@ test "a rejection names the lines at fault" {
   expect parse(each("", "# nothing", "20 0 0")) fails :too_few_points
 }
 
+test "the first break in a comment is named, and one outside a comment ends no line" {
+  expect parse("20 0 0\n30 0 # a\u{85}b\u{b}5\n#\u{c}") fails :break_in_comment(2, '\u{85}')
+
+  odd = each("\u{2028}", "\u{2029}", "\u{85}", "\u{b}", "\u{c}")
+  expect columns("{odd}\n20 0 0\n{odd}# note\n30 0 5") == ["20 0 0", "30 0 5"]
+  expect parse("20 0 0{odd}30 0 5\n40 0 9") fails :wrong_columns(1)
+}
+
 test "a rejection says what's wrong" {
   (rejection, message) = each(
     (Rejection.too_few_points, "a curve needs at least two points"),

@@ -726,7 +726,14 @@ test "whatever bytes a comment has, they're saved as they are or the edit is rej
     write_file("typed", typed)
     outcome = run_command("fan.curve", input: "edit\ny\n")
     if typed.utf8() is some(text) and not text.contains("\u{fffd}") {
-      expect outcome == CommandResult { stdout: replaced } and read_file("fan.curve") == text
+      if text.char_list().first_where(c => Int(c) is 0x0b | 0x0c | 0x85 | 0x2028 | 0x2029)
+          is some(c) {
+        expect read_file("fan.curve") == gentle
+        name = "U+{Int(c).hex(4).upper_ascii()}"
+        expect outcome.exit_code == 1 and outcome.stderr.starts_with(break_in_comment(4, name))
+      } else {
+        expect outcome == CommandResult { stdout: replaced } and read_file("fan.curve") == text
+      }
     } else {
       expect read_file("fan.curve") == gentle
       expect outcome.exit_code == 1 and outcome.stderr.starts_with(garbled_at(4))
