@@ -15,7 +15,7 @@
 9. No edit brings a newly garbled line into my curve or its file.
 10. Every load in the range is in exactly one band, whose verdict agrees with what I'm told when I type that load.
 11. Before I'm asked to accept an edit, I'm shown exactly the loads that it would newly let hunt.
-12. At a terminal, I see every question, wherever the outputs go.
+12. At a terminal, I see every question and every failure, wherever the outputs go.
 13. No curve is used that has U+2028, U+2029, U+0085, U+000B or U+000C in a comment.
 
 ## Other rules
@@ -33,6 +33,8 @@
 - Only spaces and tabs separate the words of a `bands` line. A line whose first word is `bands` and that has no valid range is refused with the usage, which doesn't repeat the line.
 - The warning about an edit compares it with the curve in use, whatever the file holds by then. It's shown once for each edit, even if the question has to be repeated.
 - At a terminal, that warning is shown on the terminal even if standard output, standard error or both go to a file.
+- A session is at a terminal if its standard input is one. A piped session's failures only go to standard error.
+- Answers that couldn't be written are reported when the session ends. If their reader has gone, the program ends at once with 141, and says nothing.
 - `load>` isn't a question, so it may go to the file that standard error goes to.
 - When a garbled line is compared with the previous ones, its place, its ending and a byte-order mark at the start of the text don't count. It's reported before any other fault in the edit, and its bad bytes are U+FFFD when it's reopened.
 - After a rejection, a terminal offers to reopen the rejected text. If the file itself is rejected at the start and isn't mended, the program ends.
@@ -42,7 +44,7 @@
 - `edit` opens the curve in use, and doesn't reread the file. If the file was deleted, a yes makes it again, with the mode that the umask gives any new file. A file that still exists keeps its mode.
 - An edit that changes nothing doesn't offer to restore a file that was deleted or changed elsewhere.
 - Any answer may be typed ahead, even `overwrite`, which is read once its question is on the screen.
-- If the terminal can't be opened, as under `setsid` with both outputs redirected, the questions go to standard error. The one about overwriting then counts as answered no, with a message.
+- If the terminal can't be opened, as under `setsid` with both outputs redirected, questions and failures only go to standard error. The question about overwriting then counts as answered no, with a message.
 - A pipe never overwrites a change that was made elsewhere. Its `y` puts the curve in use, but the file is left alone, with a message and exit code 1.
 - In a pipe, `edit` still runs the editor, which shares the input, so that a script can drive `ed`. If the curve was changed and is valid, the lines that follow are read as the answer until one is y or n.
 - History lasts for one session. A paste of several lines is answered line by line.

@@ -124,7 +124,7 @@ pub fn Dialog.confirm_overwrite(edit self, question: Str) -> Bool {
   }
 
   claim if succeeds and not result {
-    last show returned false
+    show("{question}\n") returned false
       or (last read_reply returned reply and if reply is some(line) { is_no(line) })
   }
 
@@ -178,8 +178,25 @@ pub fn warn(text: Str) {
   if is_interactive() { show_or_log("{text}\n") } else { io.print_error(text) }
 }
 
-// Prints one line on standard error, with any control characters escaped.
+// Reports one line, with any control characters escaped.
 pub fn Dialog.complain(edit self, message: Str) {
-  Log.line("fan-curve: {system.unquoted_line(message)}")
+  report("fan-curve: {system.unquoted_line(message)}")
   @has_complained = true
+}
+
+// Prints the line on standard error, and on the terminal if the engineer wouldn't see it there.
+pub fn report(line: LogLine) {
+  claim Log.line(line) called and repeat_at_terminal(line) called
+
+  Log.line(line)
+  repeat_at_terminal(line)
+}
+
+// This is for a line that goes to standard error.
+pub fn repeat_at_terminal(line: LogLine) {
+  claim show("{line.unquoted()}\n") called
+    or Terminal.is_terminal(:input) returned false
+    or Terminal.is_terminal(:error) returned true
+
+  if is_interactive() and not Terminal.is_terminal(:error) { _ = show("{line.unquoted()}\n") }
 }

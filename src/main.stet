@@ -2,7 +2,10 @@
 //
 // Opens a fan curve in the editor, and then answers the heat loads that are typed one per line.
 import cli
+import file_changes
 import io
+import screen_io
+import terminal
 import user
 import ./band_report
 import ./curve { Curve }
@@ -29,6 +32,22 @@ claim never uses answer_bands except [answer_lines]
 claim never uses workbench.wants_to_replace except [workbench.offer]
 claim never uses dialog.warn except [workbench.offer]
 claim never uses workbench.offer except [workbench.mend, Workbench.edit_curve]
+
+// Standard error may be a file, so the program's own messages only go there by way of the dialog.
+claim never uses Log except [
+  dialog.report,
+  dialog.show,
+  dialog.show_or_log,
+  dialog.warn,
+  Dialog.read_line,
+  terminal.prompt,
+  screen_io.ScreenIo,
+  cli.report,
+  file_changes.Snapshot.replace_if_unchanged,
+]
+
+// What's meant for the terminal never lands among the answers in a file.
+claim before io.write_stdout(_) inside terminal.take_over_output { true }
 
 // Finds every steady temperature of a fan curve, for heat loads typed one per line.
 data Options {
@@ -95,13 +114,13 @@ const spaces = ascii_set(" \t")
 fn words_of(typed: Str) -> List<Str> { typed.split_in(spaces).filter(word => not word.is_empty()) }
 
 fn answer_bands(curve: Curve, typed: Str, edit engineer: Dialog) {
-  // A range gets its whole answer, and nothing else is printed.
-  claim io.printed()
-    == if load_range.parse(words_of(typed)[1..]) is some(range) {
-      band_report.answer(curve, range).flat_map(line => "{line}\n".bytes)
-    } else {
-      []
-    }
+  // A range gets its whole answer, and nothing else is printed but a complaint on the terminal.
+  claim never uses Stdout except [print_lines, dialog.show]
+  claim if load_range.parse(words_of(typed)[1..]) is some(range) {
+    io.printed() == band_report.answer(curve, range).flat_map(line => "{line}\n".bytes)
+  } else {
+    Console.print never called
+  }
 
   range = load_range.parse(words_of(typed)[1..]) else return engineer.complain(bands_usage)
   print_lines(band_report.answer(curve, range))
@@ -114,13 +133,13 @@ fn print_lines(lines: [Text]) {
 }
 
 fn answer_load(curve: Curve, typed: Str, edit engineer: Dialog) {
-  // A load gets its whole answer, and nothing else is printed.
-  claim io.printed()
-    == if fraction.parse(typed) is some(load) {
-      report.answer(curve, load).flat_map(line => "{line}\n".bytes)
-    } else {
-      []
-    }
+  // A load gets its whole answer, and nothing else is printed but a complaint on the terminal.
+  claim never uses Stdout except [print_lines, dialog.show]
+  claim if fraction.parse(typed) is some(load) {
+    io.printed() == report.answer(curve, load).flat_map(line => "{line}\n".bytes)
+  } else {
+    Console.print never called
+  }
 
   load = fraction.parse(typed) else {
     engineer.complain("\"{typed}\" isn't a heat load or a command. Type help to see them.")
@@ -147,6 +166,20 @@ fn run(path: Path) -> u8 {
 }
 
 fn main() -> u8 {
-  options = cli.read<Options>("fan-curve") catch e { return cli.report(e) }
-  run(options.curve.path()) catch e { io.report(2, "fan-curve: {e}") }
+  options = cli.read<Options>("fan-curve") catch e {
+    if e.exit_code() != 0 { dialog.repeat_at_terminal("fan-curve: {e} (see --help)") }
+    return cli.report(e)
+  }
+
+  exit_code = run(options.curve.path()) catch e {
+    dialog.report("fan-curve: {e}")
+    2
+  }
+
+  // The runtime says this on standard error as the program ends, and exits with 101.
+  if Stdout.flush() is :failed(_) {
+    dialog.repeat_at_terminal("The program couldn't write its standard output.")
+  }
+
+  exit_code
 }
