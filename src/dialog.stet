@@ -21,6 +21,9 @@ pub fn is_interactive() -> Bool { Terminal.is_terminal(:input) }
 
 // Returns none when the input has ended.
 pub fn Dialog.read_line(edit self) -> Text? {
+  // The line editor would scramble any answer that was still on its way to the terminal.
+  claim before prompt.Input.read(_, _, _, _) { Terminal.is_terminal(:output) returned true }
+
   if not is_interactive() { return read_plain_line() }
   while @submitted.is_empty() {
     typed = terminal.prompt(screen => with screen_io.ScreenIo = screen {

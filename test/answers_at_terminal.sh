@@ -5,10 +5,10 @@ set -eu
 
 # Takes a line, how often to type it, and the end of its answer, which it waits for each time.
 type_each() {
-  see 'as Ctrl-D does'
+  see "$(printf 'as Ctrl-D does\r')"
   for n in $(seq "$2"); do
     press "$1\r"
-    see "$3" "$n"
+    see "$(printf '%s\r' "$3")" "$n"
   done
   press 'quit\r'
 }
@@ -19,6 +19,37 @@ screen_is_log() {
   sed 's/$/\r/' log | check cmp - answers
 }
 
+awk 'BEGIN { for (i = 0; i < 400; i++) print i, 5, 2 * i - 3 * (i % 2) }' > zigzag.curve
 cp "$example" fan.curve
-at_terminal 'fan fan.curve | tee log' type_each 110 40 '(~45.83): stable, cooling rises'
-screen_is_log
+
+# This one is so slow that the next prompt comes first.
+cat > slow_tee <<'END'
+tee log | while IFS= read -r line; do sleep 0.06; printf '%s\n' "$line"; done
+END
+
+paste_all() {
+  press "$(yes 'bands\r' | head -n 30 | tr -d '\n')quit\r"
+  see quit
+  touch pasted
+}
+
+for TERM in xterm dumb; do
+  for outputs in '| tee log' '2> /dev/null | tee log'; do
+    VISUAL=true
+    at_terminal "fan fan.curve $outputs" type_each 110 40 '(~45.83): stable, cooling rises'
+    screen_is_log
+
+    at_terminal "fan zigzag.curve $outputs" type_each bands 10 'cooling is below the load'
+    screen_is_log
+
+    rm -f pasted
+    VISUAL='until [ -e pasted ]; do sleep 0.02; done; true'
+    at_terminal "fan zigzag.curve $outputs" paste_all
+    screen_is_log
+    check has_shown 'cooling is below the load' 30
+  done
+
+  VISUAL=true
+  at_terminal 'fan fan.curve | sh slow_tee' type_each 110 3 '(~45.83): stable, cooling rises'
+  screen_is_log
+done
