@@ -47,5 +47,7 @@
 - If the terminal can't be opened, as under `setsid` with both outputs redirected, questions and failures only go to standard error. The question about overwriting then counts as answered no, with a message.
 - A pipe never overwrites a change that was made elsewhere. Its `y` puts the curve in use, but the file is left alone, with a message and exit code 1.
 - In a pipe, `edit` still runs the editor, which shares the input, so that a script can drive `ed`. If the curve was changed and is valid, the lines that follow are read as the answer until one is y or n.
+- With the answers redirected, `load>` and a complaint wait until the latest answer has had 0.1 s to reach the screen, and the editor until it has had 0.5 s. A line that's typed before then gets no `load>`.
+- Ctrl-C at `load>` drops the line. It ends the program on a dumb terminal, or if both outputs are redirected, and then it does so at a question too.
 - History lasts for one session. A paste of several lines is answered line by line.
 - The exit code is 1 if there's no valid curve to start with, or if anything was refused or failed in a piped session. It's 2 for a wrong command line or a file or input that can't be read, and 101 if the answers can't be written.

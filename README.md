@@ -40,6 +40,8 @@ Type `edit` to change the curve again, `help` for a reminder, and `quit` or Ctrl
 
     printf '110\n160\n' | out/fan-curve stalling.curve
 
+**There's no history when the answers are redirected,** as by `> log` or `| tee log`. The terminal then reads your lines itself, so that answers reach the screen whole, though `load>` may come before one that's slow to arrive. Use `tee -i`, since Ctrl-C at `load>` would otherwise stop `tee`, and the next answer would end the session. A line of 4,095 bytes or more is refused, as the terminal may have cut it short.
+
 If an edit would let the cabinet hunt at loads where the curve in use doesn't, you're shown those loads just before the question, and may still say yes or no. Changing `45 60 100` to `45 60 90.5` in the example gives:
 
     WARNING: this edit lets the cabinet hunt at new loads

@@ -1,17 +1,31 @@
-// Reads the engineer's lines, and tells them what went wrong. A terminal gets a line editor with
-// history, and anything else is read as plain lines.
+// Reads the engineer's lines, answers them, and tells them what went wrong. A terminal that gets
+// the answers directly has a line editor with history, and anything else is read as plain lines.
 import io
 import screen_io
+import sockets
 import system
+import tasks
 import terminal
+import unix
 import extra/prompt
 
 const label = "load> "
+
+// How long a program such as tee is given to pass some output on to the terminal.
+const relay_time = 100ms
+
+// Linux drops the rest of a longer line, unless a line editor is reading it.
+const max_plain_bytes = 4095
+
+const ctrl_c: u8 = 3
+const ctrl_d: u8 = 4
 
 pub type Dialog {
   line_editor: prompt.Input,
   // A paste can submit several lines at once. These are the ones that haven't been read yet.
   submitted: Deque<Text> = Deque(),
+  // When an answer was last sent away from the terminal, which it may still be on its way to.
+  answered_at: MonotonicTime? = none,
   pub readonly has_complained: Bool = false,
 }
 
@@ -19,18 +33,38 @@ pub fn Dialog.new() -> Dialog { Dialog { line_editor: prompt.Input.new(label, []
 
 pub fn is_interactive() -> Bool { Terminal.is_terminal(:input) }
 
+pub fn Dialog.answer(edit self, lines: [Text]) {
+  claim io.printed() == lines.flat_map(line => "{line}\n".bytes)
+
+  for line in lines { Console.print(line) }
+  if is_interactive() and not Terminal.is_terminal(:output) {
+    _ = Stdout.flush()
+    @answered_at = Clock.monotonic()
+  }
+}
+
+// Waits until the latest redirected answer has had this long, since there's no telling when it
+// reaches the terminal. Returns false if the wait was canceled.
+pub fn Dialog.let_answers_arrive(self, patience: Duration) -> Bool {
+  sent = @answered_at else return true
+  tasks.sleep(sent + patience - Clock.monotonic()) is :woke
+}
+
 // Returns none when the input has ended.
 pub fn Dialog.read_line(edit self) -> Text? {
   // The line editor would scramble any answer that was still on its way to the terminal.
   claim before prompt.Input.read(_, _, _, _) { Terminal.is_terminal(:output) returned true }
 
   if not is_interactive() { return read_plain_line() }
+  if not Terminal.is_terminal(:output) {
+    return if Terminal.is_terminal(:error) { @read_among_answers() } else { read_after_label() }
+  }
+
   while @submitted.is_empty() {
     typed = terminal.prompt(screen => with screen_io.ScreenIo = screen {
       @line_editor.read()
     }) catch terminal.NoTerminal(_) {
-      _ = Stderr.write(label)
-      return read_plain_line()
+      return read_after_label()
     }
 
     match typed {
@@ -41,6 +75,52 @@ pub fn Dialog.read_line(edit self) -> Text? {
   }
 
   @submitted.pop_front()
+}
+
+fn read_after_label() -> Text? {
+  _ = Stderr.write(label)
+  read_plain_line()
+}
+
+// Leaves the terminal in its usual mode, which keeps lines whole whenever they arrive.
+fn Dialog.read_among_answers(edit self) -> Text? {
+  // Ctrl-C drops the line, as it does in the line editor, which a dumb terminal never has.
+  is_dumb = Env.get("TERM") is some(term) and term == "dumb"
+  caught: List<unix.SignalKind> = if is_dumb { [] } else { [:int] }
+  loop {
+    (typed, signal) = sockets.until_signal(caught, 5s, () => @read_with_late_label())
+    if signal is not none {
+      _ = Stderr.write("\n")
+    } else if typed is some(line) and line.size >= max_plain_bytes {
+      @complain("that line is so long that the terminal may have cut it short, so pipe it in")
+    } else {
+      return typed
+    }
+  }
+}
+
+// The label waits, since it could land inside a long answer's line. A typed-ahead line gets none.
+fn Dialog.read_with_late_label(self) -> Text? {
+  tasks.cancel_when(read_keys, () => {
+    if @let_answers_arrive(relay_time) { _ = Stderr.write(label) }
+    _ = tasks.sleep(forever)
+  })
+}
+
+// Reads a line. The terminal hasn't acted on keys that were typed ahead during a drawn question, so
+// Enter, Ctrl-C and Ctrl-D may arrive as bytes.
+fn read_keys() -> Text? {
+  var line = List<u8>()
+  while Stdin.read(1) is :ok([key]) {
+    match key {
+      '\r' | '\n' => return line.utf8_lossy()
+      dialog.ctrl_c => line.clear()
+      dialog.ctrl_d => if line.is_empty() { return none }
+      else => line.push(key)
+    }
+  }
+
+  if line.is_empty() { none } else { line.utf8_lossy() }
 }
 
 spec fn is_yes(line: Str) -> Bool { line.trim().lower_ascii() is "y" | "yes" }
@@ -168,6 +248,8 @@ fn show(text: Str) -> Bool {
 
 // Standard error is the best that's left if the terminal can't be opened.
 fn show_or_log(text: Str) {
+  // With `2>&1 | tee`, a copy of the latest complaint may still be on its way.
+  if not Terminal.is_terminal(:error) { _ = tasks.sleep(relay_time) }
   if not show(text) { _ = Stderr.write(text) }
 }
 
@@ -183,6 +265,7 @@ pub fn warn(text: Str) {
 
 // Reports one line, with any control characters escaped.
 pub fn Dialog.complain(edit self, message: Str) {
+  _ = @let_answers_arrive(relay_time)
   report("fan-curve: {system.unquoted_line(message)}")
   @has_complained = true
 }

@@ -99,7 +99,7 @@ fn answer_lines(edit bench: Workbench, edit engineer: Dialog) {
     match line.trim() {
       "" => {}
       "edit" => bench.edit_curve(edit engineer)
-      "help" => Console.print(help)
+      "help" => engineer.answer([help])
       "quit" => break
       typed if words_of(typed) is ["bands", ..] =>
         answer_bands(bench.in_use.curve, typed, edit engineer)
@@ -115,7 +115,7 @@ fn words_of(typed: Str) -> List<Str> { typed.split_in(spaces).filter(word => not
 
 fn answer_bands(curve: Curve, typed: Str, edit engineer: Dialog) {
   // A range gets its whole answer, and nothing else is printed but a complaint on the terminal.
-  claim never uses Stdout except [print_lines, dialog.show]
+  claim never uses Stdout except [Dialog.answer, dialog.show]
   claim if load_range.parse(words_of(typed)[1..]) is some(range) {
     io.printed() == band_report.answer(curve, range).flat_map(line => "{line}\n".bytes)
   } else {
@@ -123,18 +123,12 @@ fn answer_bands(curve: Curve, typed: Str, edit engineer: Dialog) {
   }
 
   range = load_range.parse(words_of(typed)[1..]) else return engineer.complain(bands_usage)
-  print_lines(band_report.answer(curve, range))
-}
-
-fn print_lines(lines: [Text]) {
-  claim io.printed() == lines.flat_map(line => "{line}\n".bytes)
-
-  for line in lines { Console.print(line) }
+  engineer.answer(band_report.answer(curve, range))
 }
 
 fn answer_load(curve: Curve, typed: Str, edit engineer: Dialog) {
   // A load gets its whole answer, and nothing else is printed but a complaint on the terminal.
-  claim never uses Stdout except [print_lines, dialog.show]
+  claim never uses Stdout except [Dialog.answer, dialog.show]
   claim if fraction.parse(typed) is some(load) {
     io.printed() == report.answer(curve, load).flat_map(line => "{line}\n".bytes)
   } else {
@@ -146,7 +140,7 @@ fn answer_load(curve: Curve, typed: Str, edit engineer: Dialog) {
     return
   }
 
-  print_lines(report.answer(curve, load))
+  engineer.answer(report.answer(curve, load))
 }
 
 fn run(path: Path) -> u8 {
@@ -158,7 +152,7 @@ fn run(path: Path) -> u8 {
 
   var engineer = Dialog.new()
   var bench = Workbench.open(path, edit engineer) else return 1
-  if dialog.is_interactive() { Console.print(help) }
+  if dialog.is_interactive() { engineer.answer([help]) }
   answer_lines(edit bench, edit engineer)
 
   // A mistake only decides the exit code if there was nobody to see it.

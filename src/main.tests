@@ -606,6 +606,38 @@ test "a dumb terminal is read as plain lines" with scenarios {
   })
 }
 
+test "redirected answers get time to arrive before anything else is put on the terminal"
+    with scenarios {
+  with_tool(() => {
+    (keys, patience, later) = each(
+      ("100\r", 90ms, "load>"),
+      ("100\r11o\r", 90ms, "see them.\nload>"),
+      ("100\redit\r", 490ms, "-- INSERT --\nload>"),
+    )
+    settings = each("", "TERM=dumb ")
+    tool = start_command("{settings}fan.curve", has_piped_output: true, has_terminal: true)
+    press(tool, "", "load>")
+    before = tool.terminal_output()
+    write_file("drawn", "-- INSERT --")
+    tool.type_text(keys)
+    wait(patience)
+    expect tool.stdout() == "{kept}{help}\n{gentle_answer}"
+    expect tool.terminal_output() == before
+    press_afresh(tool, "", later)
+    expect tool.terminal_output() != before and not tool.terminal_output().contains("\u{1b}")
+  })
+}
+
+test "with the answers redirected, a paste is answered without waiting" with scenarios {
+  with_tool(() => {
+    tool = start_command("fan.curve", has_piped_output: true, has_terminal: true)
+    press(tool, "", "load>")
+    tool.type_text("100\r".repeat(100) + "quit\r")
+    expect tool.wait_for_exit(1s) == 0
+    expect tool.stdout() == "{kept}{help}\n{gentle_answer.repeat(100)}"
+  })
+}
+
 test "an edit is used and saved once it's confirmed, and the next edit starts from it"
     with scenarios {
   with_tool(() => {
@@ -1028,7 +1060,7 @@ test "the editor draws on the terminal, even if the answers go to a file" with s
     tool = start_command("fan.curve", has_piped_output: true, has_terminal: true)
     press(tool, "", "-- INSERT --\n{question} [y/n]")
     press(tool, "y\r", "load>")
-    press(tool, "100\r", "load> 100\nload>")
+    press(tool, "100\r", "load> load>")  // A simulated terminal doesn't echo a plain line.
     expect tool.stdout() == "{replaced}{help}\n{steep_answer}"
   })
 }

@@ -90,9 +90,9 @@ pub fn Workbench.edit_curve(edit self, edit engineer: Dialog) {
       and not @is_used_and_saved(edited)
       and offer(edited, @in_use.curve, edit @file, edit engineer) {
     @in_use = edited
-    Console.print("The edited curve is in use.")
+    engineer.answer(["The edited curve is in use."])
   } else {
-    Console.print("The previous curve stays in use.")
+    engineer.answer(["The previous curve stays in use."])
   }
 }
 
@@ -251,6 +251,8 @@ fn validate(text: Str, edit engineer: Dialog) -> Version? {
 fn run_editor(text: Str, edit engineer: Dialog) -> Text? {
   claim if result is none { user.any_editor never returned :saved(_) }
 
+  // The editor, or a question that's drawn after it, would scramble an answer that came late.
+  _ = engineer.let_answers_arrive(500ms)
   outcome = show_editor(text) catch e {
     engineer.complain("the curve couldn't be edited: {e}")
     return none

@@ -53,3 +53,33 @@ for TERM in xterm dumb; do
   at_terminal 'fan fan.curve | sh slow_tee' type_each 110 3 '(~45.83): stable, cooling rises'
   screen_is_log
 done
+
+# Without the line editor, Ctrl-C still drops a line and says no, and no load is cut short.
+interrupt() {
+  see 'Replace the curve and save it?'
+  press '\003'
+  see 'load> '
+  press 7
+  see 'load> 7'
+  press '\003'
+  see 'load> ' 2
+  press "1.$(printf '%05000d' 1)\r"
+  see 'the terminal may have cut it short'
+  press '160\r\004'
+}
+
+# These keys all arrive while the question has the terminal in raw mode.
+type_ahead() {
+  see 'Replace the curve and save it?'
+  press 'n\r7\003160\r\004'
+}
+
+TERM=xterm VISUAL=$deepen
+for outputs in '> log' '| tee -i log'; do
+  for keys in interrupt type_ahead; do
+    at_terminal "fan fan.curve $outputs" $keys
+    check test "$(cat code)" = 0
+    check test "$(grep ' W: ' log)" = '160 W: 1 equilibrium'
+    check cmp "$example" fan.curve
+  done
+done
