@@ -1,8 +1,5 @@
 # Notes
 
-## Open questions
-- **Should a load be rounded even where that makes its line untrue?** The ticket on plain decimals asks for two places in every figure, but that would break rules 1 to 4, 10 and 11, which it doesn't name. If cooling peaks at 130.126 W, a band that hunts would end at `<= 130.13 W`, where a typed load doesn't hunt. An edit that deepens a dip from 100 to 99.999 W would warn of `100 <= load < 100 W`, and 99.999 W would get `100 W: 1 equilibrium` although 100 W has two. So for now those figures are plain decimals with all of their places, and the rest are rounded.
-
 ## Rules that must always hold
 1. Every temperature that I'm given has cooling exactly equal to my load, on the straight line between its two neighboring points.
 2. No steady temperature is missed, and a flat stretch that matches my load is given whole.

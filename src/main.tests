@@ -327,6 +327,27 @@ test "a band's ends aren't rounded, so each agrees with its typed load" with sce
   })
 }
 
+test "the ends of the outermost bands aren't rounded either" with scenarios {
+  with_tool(() => {
+    write_file("fan.curve", "20 20 40.004\n35 40 130\n45 60 100\n70 100 299.9951\n")
+    expect run_command("fan.curve", input: "bands\n40.004\n299.9951\n") == CommandResult {
+      stdout: """
+        load < 40.004 W: no equilibrium, cooling is above the load
+        40.004 <= load < 100 W: 1 equilibrium, stable
+        100 <= load <= 130 W: several equilibria, WARNING: the cabinet could hunt between them
+          35 to 45: cooling falls from 130 to 100 W, duty 40 to 60
+        130 < load <= 299.9951 W: 1 equilibrium, stable
+        load > 299.9951 W: no equilibrium, cooling is below the load
+        40.004 W: 1 equilibrium
+          20: stable, cooling rises
+        299.9951 W: 1 equilibrium
+          70: stable, cooling rises
+
+        """,
+    }
+  })
+}
+
 test "a curve that's flat or only falls has bands, and nothing to blame" with scenarios {
   with_tool(() => {
     write_file("fan.curve", "20 0 50\n30 100 50\n")
