@@ -1,5 +1,8 @@
 # Notes
 
+## Open questions
+- **Is it all right that Ctrl-C at `load>` stops a plain `tee`?** The ticket gave up only history for whole answers. But the one terminal mode that echoes keys and keeps late lines whole also sends Ctrl-C to the whole pipeline. The program survives it, and so does `tee -i`, which README.md advises.
+
 ## Rules that must always hold
 1. Every temperature that I'm given has cooling exactly equal to my load, on the straight line between its two neighboring points.
 2. No steady temperature is missed, and a flat stretch that matches my load is given whole.
@@ -35,7 +38,7 @@
 - `load>` isn't a question, so it may go to the file that standard error goes to.
 - When a garbled line is compared with the previous ones, its place, its ending and a byte-order mark at the start of the text don't count. It's reported before any other fault in the edit, and its bad bytes are U+FFFD when it's reopened.
 - After a rejection, a terminal offers to reopen the rejected text. If the file itself is rejected at the start and isn't mended, the program ends.
-- A confirmed edit is saved to the file, and one that's declined is dropped. Ctrl-C or the end of the input at a question means no. On a dumb terminal, Ctrl-C ends the program instead, and the edit isn't saved.
+- A confirmed edit is saved to the file, and one that's declined is dropped. Ctrl-C or the end of the input at a question means no.
 - If the editor exits with an error, the previous curve stays, and the message says where any changes were left. If that happens while a rejected edit is being mended, that edit is kept, and the engineer is asked again whether to mend it.
 - A confirmed curve that can't be saved is still used, and the next `edit` offers to save it again. A curve that was read from a pipe or a device can be edited, but never saved.
 - `edit` opens the curve in use, and doesn't reread the file. If the file was deleted, a yes makes it again, with the mode that the umask gives any new file. A file that still exists keeps its mode.
@@ -45,6 +48,6 @@
 - A pipe never overwrites a change that was made elsewhere. Its `y` puts the curve in use, but the file is left alone, with a message and exit code 1.
 - In a pipe, `edit` still runs the editor, which shares the input, so that a script can drive `ed`. If the curve was changed and is valid, the lines that follow are read as the answer until one is y or n.
 - With the answers redirected, `load>` and a complaint wait until the latest answer has had 0.1 s to reach the screen, and the editor until it has had 0.5 s. A line that's typed before then gets no `load>`.
-- Ctrl-C at `load>` drops the line. It ends the program on a dumb terminal, or if both outputs are redirected, and then it does so at a question too.
+- Ctrl-C at `load>` drops the line. But on a dumb terminal, or if both outputs are redirected, it ends the program, there and at a question, and the edit isn't saved.
 - History lasts for one session. A paste of several lines is answered line by line.
 - The exit code is 1 if there's no valid curve to start with, or if anything was refused or failed in a piped session. It's 2 for a wrong command line or a file or input that can't be read, and 101 if the answers can't be written.

@@ -40,6 +40,10 @@ Type `edit` to change the curve again, `help` for a reminder, and `quit` or Ctrl
 
     printf '110\n160\n' | out/fan-curve stalling.curve
 
+If the file was changed elsewhere while you worked, the question says so. At a terminal, only the word `overwrite` is a yes to it, in capitals or not, so that a `y` that you typed ahead can't erase a colleague's change.
+
+At a terminal, you see every question and every failure wherever the outputs go. Failures also go to standard error, so with `2>&1 | tee log` you see them twice.
+
 **There's no history when the answers are redirected,** as by `> log` or `| tee log`. The terminal then reads your lines itself, so that answers reach the screen whole, though `load>` may come before one that's slow to arrive. Use `tee -i`, since Ctrl-C at `load>` would otherwise stop `tee`, and the next answer would end the session. A line of 4,095 bytes or more is refused, as the terminal may have cut it short.
 
 If an edit would let the cabinet hunt at loads where the curve in use doesn't, you're shown those loads just before the question, and may still say yes or no. Changing `45 60 100` to `45 60 90.5` in the example gives:
@@ -110,10 +114,10 @@ For both the bands and the warning, what's proved is the ranges and verdicts tha
 - The editor starts from the curve in use, and the curve that you're asked about is one that it saved.
 - An edit is never used or saved if it has a new line with U+FFFD in it. A line is new if it isn't in the curve in use, or in the file when you mend it at the start. An edit is only rejected for that, or for not being a curve.
 - A curve is only accepted, and the file only written, after a yes to the question about replacing it. What's written is that curve's text, and a yes leads to a try at saving it, with the one exception below.
-- In a pipe or on a dumb terminal, the first line that says y, yes, n or no, in capitals or not, decides the question. On any other terminal, Stet's prompt library reads your answer, and is given no default. How it reads the keys is only tested.
-- If the file is seen to have been changed elsewhere, it's only overwritten at a terminal, after the question that says so. A piped session leaves it alone.
+- In a pipe or on a dumb terminal, the first line that says y, yes, n or no, in capitals or not, decides the question, unless it's a terminal's question about overwriting. Where a yes-or-no question is drawn, Stet's prompt library reads your answer, and is given no default. How it reads the keys is only tested.
+- If the file is seen to have been changed elsewhere, it's only overwritten at a terminal, after the question that says so was written without an error, and you answered `overwrite`. A piped session leaves it alone.
 
-You should be asked about every edit that changes the curve and isn't rejected, and see the question on your terminal. Neither is proved. **If standard output and standard error both go to a file, the questions go there too**, so your yes can overwrite a change that you weren't told of. See [REVIEWS.md](REVIEWS.md).
+That you're asked about every edit that changes the curve and isn't rejected, and that what's written for your terminal reaches it, are only tested.
 
 ## What's only tested
 
@@ -125,7 +129,9 @@ You should be asked about every edit that changes the curve and isn't rejected, 
 - The keys at a terminal, including that y and n mean yes and no there, and history and pasting.
 - That each bad byte from the editor arrives as U+FFFD, and that its line endings arrive unchanged.
 - That your latest rejected edit is kept until you decline to mend it.
-- That you're asked about each valid edit, and that the questions and the editor appear on your terminal, even if the answers go to a file. For the questions, that's only tested with standard error left on the terminal.
+- That you're asked about each valid edit, and that the editor appears on your terminal, even if the answers go to a file.
+- That questions and failures appear on your terminal, dumb or not, wherever the outputs go. A panic's message only goes to standard error.
+- That answers reach the screen whole through `tee`. If a reader holds one back for over 0.1 s, `load>` or a complaint can land inside a line. After 0.5 s, an `edit` that you typed ahead can scramble it.
 - That fractions are in lowest terms, the rounded values after `~`, and whether cooling "falls", "peaks" or "dips" at a point that isn't stable.
 - The other messages, the line numbers in a rejection (where CR LF counts once), the character that it names, and the exit codes.
 - That a change made elsewhere is seen. One that another program makes in the instant of a save can be missed.
