@@ -34,6 +34,7 @@
 - The warning about an edit compares it with the curve in use, whatever the file holds by then. It's shown once for each edit, even if the question has to be repeated.
 - At a terminal, that warning is shown on the terminal even if standard output, standard error or both go to a file.
 - A session is at a terminal if its standard input is one. A piped session's failures only go to standard error.
+- An output that's sent to a second terminal counts as shown, so questions and failures may appear there instead.
 - Answers that couldn't be written are reported when the session ends. If their reader has gone, the program ends at once with 141, and says nothing.
 - `load>` isn't a question, so it may go to the file that standard error goes to.
 - When a garbled line is compared with the previous ones, its place, its ending and a byte-order mark at the start of the text don't count. It's reported before any other fault in the edit, and its bad bytes are U+FFFD when it's reopened.

@@ -241,6 +241,11 @@ fn read_plain_line() -> Text? { (try io.read_stdin_line(system.no_limit)).utf8_l
 
 // Writes the text on the terminal, wherever the outputs go. Returns false if that can't be done.
 fn show(text: Str) -> Bool {
+  claim if result {
+    (Terminal.is_terminal(:error) returned true and Stderr.write(text.bytes) returned :done)
+      or io.write_stdout(text.bytes) returned _
+  }
+
   if Terminal.is_terminal(:error) { return Stderr.write(text) is :done }
   terminal.take_over_output(() => io.write_stdout(text)) catch _ { return false }
   true
