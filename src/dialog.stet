@@ -8,11 +8,9 @@ import tasks
 import terminal
 import unix
 import extra/prompt
+import ./session as sessions { Session, relay_time }
 
 const label = "load> "
-
-// How long a program such as tee is given to pass some output on to the terminal.
-const relay_time = 100ms
 
 // Linux drops the rest of a longer line, unless a line editor is reading it.
 const max_plain_bytes = 4095
@@ -21,6 +19,7 @@ const ctrl_c: u8 = 3
 const ctrl_d: u8 = 4
 
 pub type Dialog {
+  pub readonly session: Session,
   line_editor: prompt.Input,
   // A paste can submit several lines at once. These are the ones that haven't been read yet.
   submitted: Deque<Text> = Deque(),
@@ -28,16 +27,19 @@ pub type Dialog {
   answered_at: MonotonicTime? = none,
   pub readonly has_complained: Bool = false,
 }
+  claim every method { @session == old @session }
 
-pub fn Dialog.new() -> Dialog { Dialog { line_editor: prompt.Input.new(label, []) } }
+pub fn Dialog.new() -> Dialog {
+  claim last sessions.detect returned found and result.session == found
 
-pub fn is_interactive() -> Bool { Terminal.is_terminal(:input) }
+  Dialog { session: sessions.detect(), line_editor: prompt.Input.new(label, []) }
+}
 
 pub fn Dialog.answer(edit self, lines: [Text]) {
   claim io.printed() == lines.flat_map(line => "{line}\n".bytes)
 
   for line in lines { Console.print(line) }
-  if is_interactive() and not Terminal.is_terminal(:output) {
+  if @session.redirects_answers() {
     _ = Stdout.flush()
     @answered_at = Clock.monotonic()
   }
@@ -53,11 +55,13 @@ pub fn Dialog.let_answers_arrive(self, patience: Duration) -> Bool {
 // Returns none when the input has ended.
 pub fn Dialog.read_line(edit self) -> Text? {
   // The line editor would scramble any answer that was still on its way to the terminal.
-  claim before prompt.Input.read(_, _, _, _) { Terminal.is_terminal(:output) returned true }
+  claim before prompt.Input.read(_, _, _, _) { (old self).session is :direct | :errors_redirected }
 
-  if not is_interactive() { return read_plain_line() }
-  if not Terminal.is_terminal(:output) {
-    return if Terminal.is_terminal(:error) { @read_among_answers() } else { read_after_label() }
+  match @session {
+    :piped => return read_plain_line()
+    :direct | :errors_redirected => {}
+    :answers_redirected => return @read_among_answers()
+    :both_redirected => return read_after_label()
   }
 
   while @submitted.is_empty() {
@@ -139,7 +143,9 @@ pub spec fn was_told_to_overwrite() -> Bool {
     or (last io.read_stdin_line returned some(line) and is_overwrite(line.utf8_lossy()))
 }
 
-pub spec fn was_shown(question: Str) -> Bool { show("{question}\n") returned true }
+pub spec fn was_shown(session: Session, question: Str) -> Bool {
+  Session.write_on_terminal(session, "{question}\n") returned true
+}
 
 // Asks until the answer is yes or no. Ctrl-C and the end of the input count as no.
 pub fn Dialog.confirm(edit self, question: Str) -> Bool {
@@ -159,7 +165,7 @@ pub fn Dialog.confirm(edit self, question: Str) -> Bool {
     asked == question and not prompt.confirm called and not Dialog.confirm_plainly called
   }
 
-  if not is_interactive() { return @confirm_plainly(question) }
+  if not @session.is_at_terminal() { return @confirm_plainly(question) }
   terminal.prompt(screen => with screen_io.ScreenIo = screen {
     prompt.confirm(question, none) catch screen_io.Interrupted(_) { false }
   }) catch terminal.NoTerminal(_) {
@@ -183,7 +189,7 @@ fn Dialog.confirm_plainly(edit self, question: Str) -> Bool {
   }
 
   loop {
-    if is_interactive() { show_or_log("{question} [y/n] ") }
+    if @session.is_at_terminal() { @session.write_on_terminal_or_stderr("{question} [y/n] ") }
     line = read_plain_line() else return false
     match line.trim().lower_ascii() {
       "y" | "yes" => return true
@@ -196,23 +202,23 @@ fn Dialog.confirm_plainly(edit self, question: Str) -> Bool {
 // Asks at a terminal until the answer is overwrite or no. A y isn't enough, since it may have been
 // typed ahead for another question. Ctrl-C and the end of the input count as no.
 pub fn Dialog.confirm_overwrite(edit self, question: Str) -> Bool {
-  claim if succeeds and result { was_shown(question) and was_told_to_overwrite() }
+  claim if succeeds and result { was_shown(@session, question) and was_told_to_overwrite() }
 
   // No answer is read unless the question is on the terminal.
-  claim before read_reply(_) { was_shown(question) }
+  claim before Dialog.read_reply(_, _) { was_shown((old self).session, question) }
 
   // The first answer counts, and only a no, or no reply, is taken for no.
-  claim before read_reply(_) {
-    not any read_reply(_) returned some(line) { is_overwrite(line) or is_no(line) }
+  claim before Dialog.read_reply(_, _) {
+    not any Dialog.read_reply(_, _) returned some(line) { is_overwrite(line) or is_no(line) }
   }
 
   claim if succeeds and not result {
-    show("{question}\n") returned false
-      or (last read_reply returned reply and if reply is some(line) { is_no(line) })
+    Session.write_on_terminal(@session, "{question}\n") returned false
+      or (last Dialog.read_reply returned reply and if reply is some(line) { is_no(line) })
   }
 
-  while show("{question}\n") {
-    line = read_reply("Type overwrite for yes, or n for no: ") else return false
+  while @session.write_on_terminal("{question}\n") {
+    line = @read_reply("Type overwrite for yes, or n for no: ") else return false
     match line.trim().lower_ascii() {
       "overwrite" => return true
       "n" | "no" => return false
@@ -224,12 +230,12 @@ pub fn Dialog.confirm_overwrite(edit self, question: Str) -> Bool {
   false
 }
 
-fn read_reply(hint: Str) -> Text? {
+fn Dialog.read_reply(self, hint: Str) -> Text? {
   var input = prompt.Input.new(hint, [])
   typed = terminal.prompt(screen => with screen_io.ScreenIo = screen {
     input.read()
   }) catch terminal.NoTerminal(_) {
-    show_or_log(hint)
+    @session.write_on_terminal_or_stderr(hint)
     return read_plain_line()
   }
 
@@ -239,55 +245,23 @@ fn read_reply(hint: Str) -> Text? {
 // This is for a pipe, or for a terminal that can't be drawn on.
 fn read_plain_line() -> Text? { (try io.read_stdin_line(system.no_limit)).utf8_lossy() }
 
-// Writes the text on the terminal, wherever the outputs go. Returns false if that can't be done.
-fn show(text: Str) -> Bool {
-  claim if result {
-    (Terminal.is_terminal(:error) returned true and Stderr.write(text.bytes) returned :done)
-      or io.write_stdout(text.bytes) returned _
-  }
-
-  if Terminal.is_terminal(:error) { return Stderr.write(text) is :done }
-  terminal.take_over_output(() => io.write_stdout(text)) catch _ { return false }
-  true
-}
-
-// Standard error is the best that's left if the terminal can't be opened.
-fn show_or_log(text: Str) {
-  // With `2>&1 | tee`, a copy of the latest complaint may still be on its way.
-  if not Terminal.is_terminal(:error) { _ = tasks.sleep(relay_time) }
-  if not show(text) { _ = Stderr.write(text) }
-}
-
-// Shows the text on the terminal, or on standard error in a pipe. A warning isn't a complaint, so
-// it has no bearing on the exit code.
-pub fn warn(text: Str) {
+// Puts the text where a question would go, or on standard error in a pipe. Unlike a complaint, it
+// isn't also logged at a terminal, and has no bearing on the exit code.
+pub fn Dialog.warn_before_question(self, text: Str) {
   claim if succeeds {
-    io.print_error(text) called or show_or_log("{text}\n") called
+    io.print_error(text) called or Session.write_on_terminal_or_stderr(@session, "{text}\n") called
   }
 
-  if is_interactive() { show_or_log("{text}\n") } else { io.print_error(text) }
+  if @session.is_at_terminal() {
+    @session.write_on_terminal_or_stderr("{text}\n")
+  } else {
+    io.print_error(text)
+  }
 }
 
-// Reports one line, with any control characters escaped.
+// Reports a refusal or a failure in one line, with any control characters escaped.
 pub fn Dialog.complain(edit self, message: Str) {
   _ = @let_answers_arrive(relay_time)
-  report("fan-curve: {system.unquoted_line(message)}")
+  @session.log_and_copy_to_terminal("fan-curve: {system.unquoted_line(message)}")
   @has_complained = true
-}
-
-// Prints the line on standard error, and on the terminal if the engineer wouldn't see it there.
-pub fn report(line: LogLine) {
-  claim Log.line(line) called and repeat_at_terminal(line) called
-
-  Log.line(line)
-  repeat_at_terminal(line)
-}
-
-// This is for a line that goes to standard error.
-pub fn repeat_at_terminal(line: LogLine) {
-  claim show("{line.unquoted()}\n") called
-    or Terminal.is_terminal(:input) returned false
-    or Terminal.is_terminal(:error) returned true
-
-  if is_interactive() and not Terminal.is_terminal(:error) { _ = show("{line.unquoted()}\n") }
 }

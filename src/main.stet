@@ -14,6 +14,7 @@ import ./dialog { Dialog }
 import ./fraction
 import ./load_range
 import ./report
+import ./session { Session }
 import ./workbench { Workbench }
 
 // The only files that are written are the editor's draft and an edit that was offered for saving.
@@ -30,15 +31,15 @@ claim never uses answer_load except [answer_lines]
 claim never uses band_report.answer except [answer_bands]
 claim never uses answer_bands except [answer_lines]
 claim never uses workbench.wants_to_replace except [workbench.offer]
-claim never uses dialog.warn except [workbench.offer]
+claim never uses Dialog.warn_before_question except [workbench.offer]
 claim never uses workbench.offer except [workbench.mend, Workbench.edit_curve]
 
 // Standard error may be a file, so the program's own messages only go there by way of the dialog.
 claim never uses Log except [
-  dialog.report,
-  dialog.show,
-  dialog.show_or_log,
-  dialog.warn,
+  Session.log_and_copy_to_terminal,
+  Session.write_on_terminal,
+  Session.write_on_terminal_or_stderr,
+  Dialog.warn_before_question,
   Dialog.read_line,
   terminal.prompt,
   screen_io.ScreenIo,
@@ -115,7 +116,7 @@ fn words_of(typed: Str) -> List<Str> { typed.split_in(spaces).filter(word => not
 
 fn answer_bands(curve: Curve, typed: Str, edit engineer: Dialog) {
   // A range gets its whole answer, and nothing else is printed but a complaint on the terminal.
-  claim never uses Stdout except [Dialog.answer, dialog.show]
+  claim never uses Stdout except [Dialog.answer, Session.write_on_terminal]
   claim if load_range.parse(words_of(typed)[1..]) is some(range) {
     io.printed() == band_report.answer(curve, range).flat_map(line => "{line}\n".bytes)
   } else {
@@ -128,7 +129,7 @@ fn answer_bands(curve: Curve, typed: Str, edit engineer: Dialog) {
 
 fn answer_load(curve: Curve, typed: Str, edit engineer: Dialog) {
   // A load gets its whole answer, and nothing else is printed but a complaint on the terminal.
-  claim never uses Stdout except [Dialog.answer, dialog.show]
+  claim never uses Stdout except [Dialog.answer, Session.write_on_terminal]
   claim if fraction.parse(typed) is some(load) {
     io.printed() == report.answer(curve, load).flat_map(line => "{line}\n".bytes)
   } else {
@@ -143,36 +144,39 @@ fn answer_load(curve: Curve, typed: Str, edit engineer: Dialog) {
   engineer.answer(report.answer(curve, load))
 }
 
-fn run(path: Path) -> u8 {
+fn run(path: Path, edit engineer: Dialog) -> u8 {
   claim before answer_lines(bench, _) {
     last Workbench.open(source, _) returned some(opened)
       and source == path
       and bench.in_use == opened.in_use
   }
 
-  var engineer = Dialog.new()
   var bench = Workbench.open(path, edit engineer) else return 1
-  if dialog.is_interactive() { engineer.answer([help]) }
+  if engineer.session.is_at_terminal() { engineer.answer([help]) }
   answer_lines(edit bench, edit engineer)
 
   // A mistake only decides the exit code if there was nobody to see it.
-  if engineer.has_complained and not dialog.is_interactive() { 1 } else { 0 }
+  if engineer.has_complained and not engineer.session.is_at_terminal() { 1 } else { 0 }
 }
 
 fn main() -> u8 {
+  var engineer = Dialog.new()
   options = cli.read<Options>("fan-curve") catch e {
-    if e.exit_code() != 0 { dialog.repeat_at_terminal("fan-curve: {e} (see --help)") }
+    if e.exit_code() != 0 {
+      engineer.session.copy_to_terminal("fan-curve: {e} (see --help)")
+    }
+
     return cli.report(e)
   }
 
-  exit_code = run(options.curve.path()) catch e {
-    dialog.report("fan-curve: {e}")
+  exit_code = run(options.curve.path(), edit engineer) catch e {
+    engineer.session.log_and_copy_to_terminal("fan-curve: {e}")
     2
   }
 
   // The runtime says this on standard error as the program ends, and exits with 101.
   if Stdout.flush() is :failed(_) {
-    dialog.repeat_at_terminal("The program couldn't write its standard output.")
+    engineer.session.copy_to_terminal("The program couldn't write its standard output.")
   }
 
   exit_code

@@ -36,7 +36,7 @@ pub fn Workbench.open(path: Path, edit engineer: Dialog) -> Workbench? {
   file = CurveFile.read(path)
   in_use = validate(file.known, edit engineer) else return mend(file, edit engineer)
   var bench = Workbench { file, in_use }
-  if dialog.is_interactive() { bench.edit_curve(edit engineer) }
+  if engineer.session.is_at_terminal() { bench.edit_curve(edit engineer) }
   bench
 }
 
@@ -119,7 +119,7 @@ fn offer(edited: Version, previous: Curve?, edit file: CurveFile, edit engineer:
   }
 
   claim before wants_to_replace(_, is_at_terminal, _) {
-    last dialog.is_interactive returned found and is_at_terminal == found
+    is_at_terminal == (old engineer).session.is_at_terminal()
   }
 
   // A change that was made elsewhere is only overwritten if the terminal showed the question that
@@ -129,7 +129,7 @@ fn offer(edited: Version, previous: Curve?, edit file: CurveFile, edit engineer:
       last wants_to_replace(has_other_changes, is_at_terminal, _) returned true
         and has_other_changes
         and is_at_terminal
-        and dialog.was_shown(overwrite_question)
+        and dialog.was_shown((old engineer).session, overwrite_question)
         and dialog.was_told_to_overwrite()
     }
   }
@@ -137,16 +137,21 @@ fn offer(edited: Version, previous: Curve?, edit file: CurveFile, edit engineer:
   // The question comes after this edit's warning, if it has one, and after no other.
   claim before wants_to_replace(_, _, _) {
     if band_report.warning(edited.curve, previous) is some(text) {
-      dialog.warn.calls.size == 1 and last dialog.warn(shown) returned _ and shown == text
+      Dialog.warn_before_question.calls.size == 1
+        and last Dialog.warn_before_question(_, shown) returned _
+        and shown == text
     } else {
-      dialog.warn never called
+      Dialog.warn_before_question never called
     }
   }
 
-  if band_report.warning(edited.curve, previous) is some(text) { dialog.warn(text) }
+  if band_report.warning(edited.curve, previous) is some(text) {
+    engineer.warn_before_question(text)
+  }
+
   seen = file.look()
   is_changed = file.has_other_changes(seen)
-  is_at_terminal = dialog.is_interactive()
+  is_at_terminal = engineer.session.is_at_terminal()
   if not wants_to_replace(is_changed, is_at_terminal, edit engineer) { return false }
 
   // A script's yes was written without knowing of the change.
@@ -221,7 +226,7 @@ fn revise(text: Str, edit engineer: Dialog) -> Version? {
 
 // A script isn't asked, since its next line wasn't written as an answer to this.
 fn wants_to_mend(edit engineer: Dialog) -> Bool {
-  dialog.is_interactive() and engineer.confirm("Mend it in the editor?")
+  engineer.session.is_at_terminal() and engineer.confirm("Mend it in the editor?")
 }
 
 fn validate_edit(draft: Str, previous: Str, edit engineer: Dialog) -> Version? {
@@ -253,7 +258,7 @@ fn run_editor(text: Str, edit engineer: Dialog) -> Text? {
 
   // The editor, or a question that's drawn after it, would scramble an answer that came late.
   _ = engineer.let_answers_arrive(500ms)
-  outcome = show_editor(text) catch e {
+  outcome = show_editor(text, engineer) catch e {
     engineer.complain("the curve couldn't be edited: {e}")
     return none
   }
@@ -269,8 +274,8 @@ fn run_editor(text: Str, edit engineer: Dialog) -> Text? {
 }
 
 // An engineer at a terminal has to see the editor, even if the answers are going to a file.
-fn show_editor(text: Str) -> user.EditResult {
-  if not dialog.is_interactive() { return start_editor(text) }
+fn show_editor(text: Str, engineer: Dialog) -> user.EditResult {
+  if not engineer.session.is_at_terminal() { return start_editor(text) }
   terminal.take_over_output(() => start_editor(text)) catch terminal.NoTerminal(_) {
     start_editor(text)
   }
