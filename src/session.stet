@@ -30,6 +30,8 @@ pub fn Session.is_at_terminal(self) -> Bool { self is not :piped }
 pub fn Session.redirects_answers(self) -> Bool { self is :answers_redirected | :both_redirected }
 fn Session.redirects_errors(self) -> Bool { self is :errors_redirected | :both_redirected }
 
+pub fn is_terminal_dumb() -> Bool { Env.get("TERM") is some(term) and term == "dumb" }
+
 // How long a program such as tee is given to pass a redirected output on to the terminal.
 pub const relay_time = 100ms
 

@@ -1,7 +1,6 @@
 // Holds the curve that's in use, and replaces it with what the engineer writes in their editor.
 import exec
 import io
-import terminal
 import user
 import ./band_report
 import ./curve as curves { Curve }
@@ -256,9 +255,9 @@ fn validate(text: Str, edit engineer: Dialog) -> Version? {
 fn run_editor(text: Str, edit engineer: Dialog) -> Text? {
   claim if result is none { user.any_editor never returned :saved(_) }
 
-  // The editor, or a question that's drawn after it, would scramble an answer that came late.
-  _ = engineer.let_answers_arrive(500ms)
-  outcome = show_editor(text, engineer) catch e {
+  outcome = engineer.lend_terminal(
+    () => user.any_editor(text, io.temp_folder(), ".curve")
+  ) catch e {
     engineer.complain("the curve couldn't be edited: {e}")
     return none
   }
@@ -272,16 +271,6 @@ fn run_editor(text: Str, edit engineer: Dialog) -> Text? {
 
   none
 }
-
-// An engineer at a terminal has to see the editor, even if the answers are going to a file.
-fn show_editor(text: Str, engineer: Dialog) -> user.EditResult {
-  if not engineer.session.is_at_terminal() { return start_editor(text) }
-  terminal.take_over_output(() => start_editor(text)) catch terminal.NoTerminal(_) {
-    start_editor(text)
-  }
-}
-
-fn start_editor(text: Str) -> user.EditResult { user.any_editor(text, io.temp_folder(), ".curve") }
 
 fn describe_failure(status: exec.ExitStatus) -> Text {
   if status is :exited(code) {
