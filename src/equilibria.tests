@@ -1,7 +1,5 @@
 import ./curve as curves
-import ./fraction
-
-fn number(text: Str) -> Fraction { fraction.parse(text) else panic("a test's number is valid") }
+import ./samples { number, stalling }
 
 fn solve(curve_text: Str, load: Str) -> List<Text> {
   find(curves.parse(curve_text), number(load)).map(found => match found {
@@ -9,8 +7,6 @@ fn solve(curve_text: Str, load: Str) -> List<Text> {
     :interval(low, high) => "{low} to {high}"
   })
 }
-
-const stalling = "20 20 40\n35 40 130\n45 60 100\n50 70 160\n60 80 160\n70 100 300"
 
 test "a curve with a stall and a flat stretch" {
   expect solve(stalling, "50") == ["65/3 rises"]

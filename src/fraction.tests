@@ -1,4 +1,4 @@
-fn number(text: Str) -> Fraction { parse(text) else panic("a test's number is valid") }
+import ./samples { number }
 
 test "whole numbers, decimals and ratios are read exactly, and written in lowest terms" {
   (typed, written) = each(

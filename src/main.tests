@@ -6,6 +6,7 @@ import server/scenarios {
   CommandResult, HostProcess, becomes_true, power_loss, read_file, remove_file, run_command,
   set_disk_fault, start_command, wait, write_file,
 }
+import ./samples { stalling, stalling_down_to }
 
 const gentle = "20 0 0\n60 100 200\n"
 const gentle_answer = "100 W: 1 equilibrium\n  40: stable, cooling rises\n"
@@ -63,8 +64,6 @@ test "each line of a pipe is answered, until quit" with scenarios {
     expect run_command("fan.curve", input: "help\n") == CommandResult { stdout: "{help}\n" }
   })
 }
-
-const stalling: [u8] = embed "../stalling.curve"
 
 test "the example curve's dip, peak and flat stretch aren't called stable" with scenarios {
   with_tool(() => {
@@ -940,15 +939,15 @@ test "two engineers don't overwrite each other's curves unasked" with scenarios 
 
 test "a yes that's typed ahead doesn't overwrite a change that was made elsewhere" with scenarios {
   with_tool(() => {
-    write_file("fan.curve", example)
+    write_file("fan.curve", stalling)
     tool = start_command(each("", "TERM=dumb ") + "fan.curve", has_terminal: true)
     press(tool, "", "load>")
     write_file("typed", deeper)
-    write_file("fan.curve", "{example}80 100 400\n")
+    write_file("fan.curve", "{stalling}80 100 400\n")
     tool.type_text("edit\ry\r")
     wait(1s)
     expect screen(tool).contains("The file was changed elsewhere")
-    expect read_file("fan.curve") == "{example}80 100 400\n"
+    expect read_file("fan.curve") == "{stalling}80 100 400\n"
   })
 }
 
@@ -1003,12 +1002,12 @@ test "the word overwrite is no answer to another question, or in a pipe" with sc
 
     script = start_command("fan.curve")
     wait(1s)
-    write_file("fan.curve", example)
+    write_file("fan.curve", stalling)
     write_file("typed", steep)
     script.type_text("edit\noverwrite\nn\nquit\n")
     expect script.wait_for_exit(5s) == 1 and script.stdout() == kept
     expect script.stderr() == "fan-curve: expected y or n in answer to: {overwrite.lines()[0]}\n"
-    expect read_file("fan.curve") == example
+    expect read_file("fan.curve") == stalling
   })
 }
 
@@ -1129,8 +1128,7 @@ test "Ctrl-C at a dumb terminal's question ends the tool, and saves nothing" wit
   })
 }
 
-const example = "20 20 40\n35 40 130\n45 60 100\n50 70 160\n60 80 160\n70 100 300\n"
-const deeper = example.replace("45 60 100", "45 60 90")
+const deeper = stalling_down_to("60", "90")
 
 const warning_heading = "WARNING: this edit lets the cabinet hunt at new loads\n"
 const deeper_warning = "{warning_heading}  90 <= load < 100 W\n"
@@ -1138,8 +1136,8 @@ const deeper_warning = "{warning_heading}  90 <= load < 100 W\n"
 test "in a pipe, the warning goes to standard error, and the edit may still be accepted"
     with scenarios {
   with_tool(() => {
-    (reply, stdout, saved) = each(("y", replaced, deeper), ("n", kept, example))
-    write_file("fan.curve", example)
+    (reply, stdout, saved) = each(("y", replaced, deeper), ("n", kept, stalling))
+    write_file("fan.curve", stalling)
     write_file("typed", deeper)
     expect run_command("fan.curve", input: "edit\n{reply}\n")
       == CommandResult { stdout, stderr: deeper_warning }
@@ -1150,7 +1148,7 @@ test "in a pipe, the warning goes to standard error, and the edit may still be a
 test "the warning has a whole line for each band of new loads, and isn't repeated" with scenarios {
   with_tool(() => {
     tiny = "1/1{"0".repeat(2000)}"
-    write_file("fan.curve", example)
+    write_file("fan.curve", stalling)
     write_file("typed", "0 0 0\n1 0 140.5\n2 0 {tiny}\n3 0 200\n")
     lines = "  0.{"0".repeat(1999)}1 <= load < 100 W\n  130 < load <= 140.5 W\n"
     expect run_command("fan.curve", input: "edit\nmaybe\nn\n")
@@ -1163,8 +1161,8 @@ test "the warning's loads are exact decimals, and the edit is saved as it was wr
   with_tool(() => {
     (cooling, lowest) =
       each(("90.5", "90.5"), ("181/2", "90.5"), ("99.9990", "99.999"), ("290/3", "290/3 (~96.67)"))
-    edited = example.replace("45 60 100", "45 60.1250001 {cooling}")
-    write_file("fan.curve", example)
+    edited = stalling_down_to("60.1250001", cooling)
+    write_file("fan.curve", stalling)
     write_file("typed", edited)
     expect run_command("fan.curve", input: "edit\ny\n")
       == CommandResult { stdout: replaced, stderr: "{warning_heading}  {lowest} <= load < 100 W\n" }
@@ -1175,7 +1173,7 @@ test "the warning's loads are exact decimals, and the edit is saved as it was wr
 test "an edit that's no worse, or is rejected, gets no warning" with scenarios {
   with_tool(() => {
     write_file("fan.curve", deeper)
-    write_file("typed", each(example, "# A note.\n{deeper}", gentle))
+    write_file("typed", each(stalling, "# A note.\n{deeper}", gentle))
     expect run_command("fan.curve", input: "edit\ny\n") == CommandResult { stdout: replaced }
 
     write_file("typed", "{unordered}30 0 0\n")
@@ -1187,7 +1185,7 @@ test "an edit that's no worse, or is rejected, gets no warning" with scenarios {
 test "the warning comes just before the question, even if the answers go to a file" with scenarios {
   with_tool(() => {
     (settings, has_piped_output) = (each("", "TERM=dumb "), each(false, true))
-    write_file("fan.curve", example)
+    write_file("fan.curve", stalling)
     write_file("typed", deeper)
     tool =
       start_command("{settings}fan.curve", has_piped_output: has_piped_output, has_terminal: true)
@@ -1201,7 +1199,7 @@ test "the warning comes just before the question, even if the answers go to a fi
 test "the warning compares with the curve in use, and not with the file or a declined edit"
     with scenarios {
   with_tool(() => {
-    write_file("fan.curve", example)
+    write_file("fan.curve", stalling)
     write_file("typed", deeper)
     tool = start_command("fan.curve", has_terminal: true)
     press(tool, "", "{deeper_warning}{question} [y/n]")
@@ -1212,15 +1210,15 @@ test "the warning compares with the curve in use, and not with the file or a dec
     press(tool, "edit\r", deeper_warning + overwrite)
     press(tool, "overwrite\r", "{replaced}load>")
 
-    write_file("typed", example.replace("45 60 100", "45 60 85"))
+    write_file("typed", stalling_down_to("60", "85"))
     press(tool, "edit\r", "{warning_heading}  85 <= load < 90 W\n{question} [y/n]")
   })
 }
 
 test "when the file is mended at the start, every load that hunts is new" with scenarios {
   with_tool(() => {
-    write_file("fan.curve", "{example}70 100 310\n")
-    write_file("typed", example)
+    write_file("fan.curve", "{stalling}70 100 310\n")
+    write_file("typed", stalling)
     tool = start_command("fan.curve", has_terminal: true)
     press(tool, "", "Mend it in the editor? [y/n]")
     press(tool, "y\r", "{warning_heading}  100 <= load <= 130 W\n{question} [y/n]")

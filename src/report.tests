@@ -1,26 +1,26 @@
 import ./curve as curves
-import ./fraction
+import ./samples { number }
 
 fn answer_text(curve_text: Str, typed: Str) -> Text {
-  load = fraction.parse(typed) else panic("a test's number is valid")
-  answer(curves.parse(curve_text), load).join("\n")
+  answer(curves.parse(curve_text), number(typed)).join("\n")
 }
 
-const stalling = "20 20 40\n35 40 130\n45 60 100\n50 70 160\n60.5 80 160\n70 100 300"
+// Unlike the example's, its flat stretch ends at a temperature that isn't whole.
+const fractional_flat = "20 20 40\n35 40 130\n45 60 100\n50 70 160\n60.5 80 160\n70 100 300"
 
 test "one equilibrium isn't flagged, even if it's an interval" {
-  expect answer_text(stalling, "50.5") == """
+  expect answer_text(fractional_flat, "50.5") == """
     50.5 W: 1 equilibrium
       87/4 (~21.75): stable, cooling rises
     """
-  expect answer_text(stalling, "160") == """
+  expect answer_text(fractional_flat, "160") == """
     160 W: 1 equilibrium
       50 to 121/2 (~60.50): not stable, cooling is flat
     """
 }
 
 test "several equilibria are flagged, whether or not they're stable" {
-  expect answer_text(stalling, "110") == """
+  expect answer_text(fractional_flat, "110") == """
     110 W: 3 equilibria, WARNING: the cabinet could hunt between them
       95/3 (~31.67): stable, cooling rises
       125/3 (~41.67): not stable, cooling falls
@@ -34,21 +34,21 @@ test "several equilibria are flagged, whether or not they're stable" {
 }
 
 test "a load with no equilibrium is told which side it's on" {
-  expect answer_text(stalling, "301")
+  expect answer_text(fractional_flat, "301")
     == "301 W: no equilibrium, cooling is below the load on the whole curve"
-  expect answer_text(stalling, "-1")
+  expect answer_text(fractional_flat, "-1")
     == "-1 W: no equilibrium, cooling is above the load on the whole curve"
 }
 
 test "a load is only rounded if its answer is as true of the rounded load" {
   (curve_text, typed, written) = each(
-    (stalling, "300.126", "300.13"),
-    (stalling, "39.995", "39.995"),
-    (stalling, "300.004", "300.004"),
-    (stalling, "-0.004", "0"),
-    (stalling, "1000/3", "1000/3"),
-    (stalling, "99.999", "99.999"),
-    (stalling, "231.7041", "231.7041"),
+    (fractional_flat, "300.126", "300.13"),
+    (fractional_flat, "39.995", "39.995"),
+    (fractional_flat, "300.004", "300.004"),
+    (fractional_flat, "-0.004", "0"),
+    (fractional_flat, "1000/3", "1000/3"),
+    (fractional_flat, "99.999", "99.999"),
+    (fractional_flat, "231.7041", "231.7041"),
     ("0 0 1.001\n1 0 1.002", "1.003", "1.003"),
   )
   expect answer_text(curve_text, typed).cut(' ').0 == written

@@ -2,8 +2,7 @@
 import ./curve as curves { Curve }
 import ./fraction { Fraction }
 import ./load_range { LoadRange }
-
-fn number(text: Str) -> Fraction { fraction.parse(text) else panic("a test's number is valid") }
+import ./samples { number }
 
 // With so few values, points often tie. The loads in halves fall on, between and beyond them.
 pub type Watts = Int where -3 <= it <= 3

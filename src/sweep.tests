@@ -1,5 +1,5 @@
-import ./fraction
 import ./load_range
+import ./samples { number }
 
 // The edges around 0, 1 and 2 W, in order. Slot n holds the loads between edges n and n + 1.
 const edge_names = ["bottom", "<0", ">0", "<1", ">1", "<2", ">2", "top"]
@@ -14,8 +14,7 @@ fn Slots.high(self) -> Int { max(@one, @other) }
 fn edge_at(position: Int, denominator: Int) -> Edge {
   if position == 0 { return :bottom }
   if position == 7 { return :top }
-  load = fraction.parse("{(position - 1) / 2 * denominator}/{denominator}")
-    else panic("a test's number is valid")
+  load = number("{(position - 1) / 2 * denominator}/{denominator}")
   if position % 2 == 1 { :below(load) } else { :above(load) }
 }
 
