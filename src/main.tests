@@ -1,32 +1,17 @@
 // These tests run the real main on a simulated machine.
 import io
 import system
-import extra/tui
 import server/scenarios {
-  CommandResult, HostProcess, becomes_true, power_loss, read_file, remove_file, run_command,
-  set_disk_fault, start_command, wait, write_file,
+  CommandResult, HostProcess, power_loss, read_file, remove_file, run_command, set_disk_fault,
+  start_command, wait, write_file,
 }
 import ./samples { stalling, stalling_down_to }
-
-const gentle = "20 0 0\n60 100 200\n"
-const gentle_answer = "100 W: 1 equilibrium\n  40: stable, cooling rises\n"
-
-const steep = "# Tuned.\n20 0 0\n60 100 400\n"
-const steep_answer = "100 W: 1 equilibrium\n  30: stable, cooling rises\n"
-
-const unordered = "20 0 0\n20 100 200\n"
-const rejection = "fan-curve: the curve is rejected: line 2: the temperature must be higher than the one on line 1\n"
-
-const question = "Replace the curve and save it?"
-const unanswered = "fan-curve: expected y or n in answer to: {question}\n"
-
-const overwrite = """
-  The file was changed elsewhere. Replace the curve, and overwrite that?
-  Type overwrite for yes, or n for no:
-  """
-
-const replaced = "The edited curve is in use.\n"
-const kept = "The previous curve stays in use.\n"
+import ./scenes/keyboard { press, press_afresh, screen }
+import ./scenes/texts {
+  break_in_comment, deeper, gentle, gentle_answer, help_text, kept, mend_prompt, overwrite_prompt,
+  overwrite_question, rejection, replace_prompt, replaced, steep, steep_answer, unanswered,
+  unordered,
+}
 
 // The fake editor copies what it's shown to the file `shown`, and writes what's in `typed`, if
 // there's such a file. It prints what's in `drawn`, if there's such a file. It exits with 1 if
@@ -44,7 +29,8 @@ fn fake_editor(_program: Str) -> u8 {
   }
 }
 
-fn with_tool(scene: fn()) {
+// Runs a scene on a machine that has the fake editor, and the gentle curve in fan.curve.
+pub fn with_tool(scene: fn()) {
   scenarios.run(
     main,
     autostart: false,
@@ -61,7 +47,7 @@ test "each line of a pipe is answered, until quit" with scenarios {
       == CommandResult { stdout: gentle_answer + gentle_answer }
     expect run_command("fan.curve", input: "100\nquit\n50\n")
       == CommandResult { stdout: gentle_answer }
-    expect run_command("fan.curve", input: "help\n") == CommandResult { stdout: "{help}\n" }
+    expect run_command("fan.curve", input: "help\n") == CommandResult { stdout: "{help_text}\n" }
   })
 }
 
@@ -436,10 +422,6 @@ test "a point isn't hidden by a comment that ends in a lone CR" with scenarios {
   })
 }
 
-fn break_in_comment(line: Int, name: Str) -> Text {
-  "fan-curve: the curve is rejected: line {line}: a comment holds {name}, which some editors show as a line break\n"
-}
-
 test "a file is rejected if a comment holds what some editors show as a line break" with scenarios {
   with_tool(() => {
     (text, line, name) = each(
@@ -469,9 +451,9 @@ test "an edit is rejected for such a break too, and can be mended" with scenario
 
     write_file("typed", hidden)
     tool = start_command("fan.curve", has_terminal: true)
-    press(tool, "", "Mend it in the editor? [y/n]")
+    press(tool, "", mend_prompt)
     write_file("typed", steep)
-    press(tool, "y\r", "{question} [y/n]")
+    press(tool, "y\r", replace_prompt)
     expect read_file("shown") == hidden
   })
 }
@@ -575,26 +557,6 @@ test "a reader that goes away ends the tool with 141" with scenarios {
   })
 }
 
-fn screen(tool: HostProcess) -> Text {
-  var pane = tui.Pane.new(80, 24, 0)
-  _ = pane.push(tool.terminal_output().bytes)
-  pane.frame(0).text().trim_end()
-}
-
-// Types the keys, and waits for the screen to end with the text.
-fn press(tool: HostProcess, keys: Str, expected: Str) {
-  tool.type_text(keys)
-  _ = becomes_true(5s, () => screen(tool).ends_with(expected))
-  expect screen(tool).last_bytes(expected.size) == expected
-}
-
-// Like `press`, but doesn't take an earlier step's output for this one's.
-fn press_afresh(tool: HostProcess, keys: Str, expected: Str) {
-  tool.type_text(keys)
-  wait(1s)
-  press(tool, "", expected)
-}
-
 test "a terminal has history, Ctrl-C drops a line, and Ctrl-D leaves" with scenarios {
   with_tool(() => {
     tool = start_command("fan.curve", has_terminal: true)
@@ -641,7 +603,7 @@ test "redirected answers get time to arrive before anything else is put on the t
     write_file("drawn", "-- INSERT --")
     tool.type_text(keys)
     wait(patience)
-    expect tool.stdout() == "{kept}{help}\n{gentle_answer}"
+    expect tool.stdout() == "{kept}{help_text}\n{gentle_answer}"
     expect tool.terminal_output() == before
     press_afresh(tool, "", later)
     expect tool.terminal_output() != before and not tool.terminal_output().contains("\u{1b}")
@@ -654,7 +616,7 @@ test "with the answers redirected, a paste is answered without waiting" with sce
     press(tool, "", "load>")
     tool.type_text("100\r".repeat(100) + "quit\r")
     expect tool.wait_for_exit(1s) == 0
-    expect tool.stdout() == "{kept}{help}\n{gentle_answer.repeat(100)}"
+    expect tool.stdout() == "{kept}{help_text}\n{gentle_answer.repeat(100)}"
   })
 }
 
@@ -728,8 +690,8 @@ test "at a terminal, only a yes replaces the curve" with scenarios {
     )
     write_file("typed", steep)
     tool = start_command("{settings}fan.curve", has_terminal: true)
-    press(tool, "", "{question} [y/n]")
-    press(tool, keys, "{kept}{help}\nload>")
+    press(tool, "", replace_prompt)
+    press(tool, keys, "{kept}{help_text}\nload>")
     press(tool, "100\r", "{gentle_answer}load>")
     expect read_file("fan.curve") == gentle
   })
@@ -797,13 +759,13 @@ test "a garbled edit is rejected again until it's mended" with scenarios {
   with_tool(() => {
     write_file("typed", with_latin_note(steep))
     tool = start_command("fan.curve", has_terminal: true)
-    press(tool, "", "Mend it in the editor? [y/n]")
-    press_afresh(tool, "y\r", "Mend it in the editor? [y/n]")
+    press(tool, "", mend_prompt)
+    press_afresh(tool, "y\r", mend_prompt)
     expect screen(tool).count("line 4: it isn't UTF-8") == 2
     expect read_file("fan.curve") == gentle
 
     write_file("typed", "{steep}# 20°C\n")
-    press(tool, "y\r", "{question} [y/n]")
+    press(tool, "y\r", replace_prompt)
     press(tool, "y\r", "load>")
     expect read_file("fan.curve") == "{steep}# 20°C\n"
   })
@@ -829,14 +791,14 @@ test "an edit is compared with the curve in use, even if that couldn't be saved"
     write_file("fan.curve", garbled_note + gentle)
     write_file("typed", steep)
     tool = start_command("fan.curve", has_terminal: true)
-    press(tool, "", "{question} [y/n]")
+    press(tool, "", replace_prompt)
     set_disk_fault(:full)
     press(tool, "y\r", "load>")
     set_disk_fault(:ok)
     expect read_file("fan.curve") == garbled_note + gentle
 
     write_file("typed", garbled_note + steep)
-    press(tool, "edit\r", "Mend it in the editor? [y/n]")
+    press(tool, "edit\r", mend_prompt)
     expect screen(tool).contains("line 1: it isn't UTF-8")
   })
 }
@@ -846,12 +808,12 @@ test "an edit that mends the file at the start is compared with the file" with s
     write_file("fan.curve", garbled_note + unordered)
     write_file("typed", with_latin_note(garbled_note + steep))
     tool = start_command("fan.curve", has_terminal: true)
-    press(tool, "", "Mend it in the editor? [y/n]")
-    press_afresh(tool, "y\r", "Mend it in the editor? [y/n]")
+    press(tool, "", mend_prompt)
+    press_afresh(tool, "y\r", mend_prompt)
     expect screen(tool).contains("line 5: it isn't UTF-8")
 
     write_file("typed", garbled_note + steep)
-    press(tool, "y\r", "{question} [y/n]")
+    press(tool, "y\r", replace_prompt)
     press(tool, "y\r", "load>")
     expect read_file("fan.curve") == garbled_note + steep
   })
@@ -885,14 +847,14 @@ test "at a terminal, a rejected edit can be mended, and Ctrl-C declines one" wit
     tool = start_command("fan.curve", has_terminal: true)
     press(tool, "", "load>")
     write_file("typed", unordered)
-    press(tool, "edit\r", "Mend it in the editor? [y/n]")
+    press(tool, "edit\r", mend_prompt)
     write_file("typed", steep)
-    press(tool, "y\r", "Replace the curve and save it? [y/n]")
+    press(tool, "y\r", replace_prompt)
     expect read_file("shown") == unordered
     press(tool, "y\r", "{replaced}load>")
 
     write_file("typed", gentle)
-    press(tool, "edit\r", "Replace the curve and save it? [y/n]")
+    press(tool, "edit\r", replace_prompt)
     press(tool, "\u{3}", "{kept}load>")
     press(tool, "100\r", "{steep_answer}load>")
   })
@@ -902,15 +864,15 @@ test "a rejected edit isn't lost if the editor then fails" with scenarios {
   with_tool(() => {
     write_file("typed", unordered)
     tool = start_command("fan.curve", has_terminal: true)
-    press(tool, "", "Mend it in the editor? [y/n]")
+    press(tool, "", mend_prompt)
     write_file("abort", "")
-    press_afresh(tool, "y\r", "Mend it in the editor? [y/n]")
+    press_afresh(tool, "y\r", mend_prompt)
     expect screen(tool).contains("the editor exited with code 1")
 
     remove_file("abort")
     remove_file("shown")
     write_file("typed", steep)
-    press(tool, "y\r", "{question} [y/n]")
+    press(tool, "y\r", replace_prompt)
     expect read_file("shown") == unordered
   })
 }
@@ -923,7 +885,7 @@ test "two engineers don't overwrite each other's curves unasked" with scenarios 
     for (tool, text) in [(first, first_curve), (second, second_curve)] {
       press(tool, "", "load>")
       write_file("typed", text)
-      press(tool, "edit\r", "Replace the curve and save it? [y/n]")
+      press(tool, "edit\r", replace_prompt)
     }
 
     press(first, "y\r", "{replaced}load>")
@@ -931,7 +893,7 @@ test "two engineers don't overwrite each other's curves unasked" with scenarios 
     expect screen(second).contains("the curve couldn't be saved")
     expect read_file("fan.curve") == first_curve
 
-    press(second, "edit\r", overwrite)
+    press(second, "edit\r", overwrite_prompt)
     press(second, "overwrite\r", "{replaced}load>")
     expect read_file("fan.curve") == second_curve
   })
@@ -957,7 +919,7 @@ fn ask_to_overwrite(settings: Str) -> HostProcess {
   press(tool, "", "load>")
   write_file("fan.curve", steep)
   write_file("typed", "{gentle}# Mine.\n")
-  press(tool, "edit\r", overwrite)
+  press(tool, "edit\r", overwrite_prompt)
   tool
 }
 
@@ -966,7 +928,7 @@ test "only the word overwrite is a yes to overwriting, and others are asked abou
   with_tool(() => {
     tool = ask_to_overwrite(each("", "TERM=dumb "))
     for word in ["y", "YES", "", "o", "overwrite it", "quit"] {
-      press_afresh(tool, "{word}\r", "fan-curve: expected overwrite or n\n{overwrite}")
+      press_afresh(tool, "{word}\r", "fan-curve: expected overwrite or n\n{overwrite_prompt}")
       expect read_file("fan.curve") == steep
     }
 
@@ -996,8 +958,8 @@ test "the word overwrite is no answer to another question, or in a pipe" with sc
   with_tool(() => {
     write_file("typed", steep)
     tool = start_command("TERM=dumb fan.curve", has_terminal: true)
-    press(tool, "", "{question} [y/n]")
-    press_afresh(tool, "overwrite\r", "{question} [y/n]")
+    press(tool, "", replace_prompt)
+    press_afresh(tool, "overwrite\r", replace_prompt)
     expect read_file("fan.curve") == gentle
 
     script = start_command("fan.curve")
@@ -1006,7 +968,7 @@ test "the word overwrite is no answer to another question, or in a pipe" with sc
     write_file("typed", steep)
     script.type_text("edit\noverwrite\nn\nquit\n")
     expect script.wait_for_exit(5s) == 1 and script.stdout() == kept
-    expect script.stderr() == "fan-curve: expected y or n in answer to: {overwrite.lines()[0]}\n"
+    expect script.stderr() == "fan-curve: expected y or n in answer to: {overwrite_question}\n"
     expect read_file("fan.curve") == stalling
   })
 }
@@ -1035,7 +997,7 @@ test "a curve that can't be saved is still used, and can be saved later" with sc
     tool = start_command("fan.curve", has_terminal: true)
     press(tool, "", "load>")
     write_file("typed", steep)
-    press(tool, "edit\r", "save it? [y/n]")
+    press(tool, "edit\r", replace_prompt)
     set_disk_fault(:full)
     press(tool, "y\r", "{replaced}load>")
     expect screen(tool).contains("the curve couldn't be saved")
@@ -1043,7 +1005,7 @@ test "a curve that can't be saved is still used, and can be saved later" with sc
     expect read_file("fan.curve") == gentle
 
     set_disk_fault(:ok)
-    press(tool, "edit\r", "save it? [y/n]")
+    press(tool, "edit\r", replace_prompt)
     press(tool, "y\r", "{replaced}load>")
     expect read_file("fan.curve") == steep
   })
@@ -1066,9 +1028,9 @@ test "a terminal session begins in the editor, and a piped one doesn't" with sce
     expect read_file("shown") is none
 
     tool = start_command(each("", "TERM=dumb ") + "fan.curve", has_terminal: true)
-    press(tool, "", "Replace the curve and save it? [y/n]")
+    press(tool, "", replace_prompt)
     expect read_file("shown") == gentle
-    press(tool, "y\r", "{replaced}{help}\nload>")
+    press(tool, "y\r", "{replaced}{help_text}\nload>")
     press(tool, "100\r", "{steep_answer}load>")
   })
 }
@@ -1078,10 +1040,10 @@ test "the editor draws on the terminal, even if the answers go to a file" with s
     write_file("drawn", "-- INSERT --")
     write_file("typed", steep)
     tool = start_command("fan.curve", has_piped_output: true, has_terminal: true)
-    press(tool, "", "-- INSERT --\n{question} [y/n]")
+    press(tool, "", "-- INSERT --\n{replace_prompt}")
     press(tool, "y\r", "load>")
     press(tool, "100\r", "load> load>")  // A simulated terminal doesn't echo a plain line.
-    expect tool.stdout() == "{replaced}{help}\n{steep_answer}"
+    expect tool.stdout() == "{replaced}{help_text}\n{steep_answer}"
   })
 }
 
@@ -1089,14 +1051,14 @@ test "a file that's rejected at the start can be mended, or else the tool ends" 
   with_tool(() => {
     write_file("fan.curve", unordered)
     declined = start_command("fan.curve", has_terminal: true)
-    press(declined, "", "Mend it in the editor? [y/n]")
+    press(declined, "", mend_prompt)
     declined.type_text("n\r")
     expect declined.wait_for_exit(5s) == 1
 
     write_file("typed", steep)
     tool = start_command("fan.curve", has_terminal: true)
-    press(tool, "", "Mend it in the editor? [y/n]")
-    press(tool, "y\r", "save it? [y/n]")
+    press(tool, "", mend_prompt)
+    press(tool, "y\r", replace_prompt)
     press(tool, "y\r", "load>")
     press(tool, "100\r", "{steep_answer}load>")
     expect read_file("shown") == unordered and read_file("fan.curve") == steep
@@ -1108,8 +1070,8 @@ test "a mended curve that's declined is neither used nor saved" with scenarios {
     write_file("fan.curve", unordered)
     write_file("typed", steep)
     tool = start_command("fan.curve", has_terminal: true)
-    press(tool, "", "Mend it in the editor? [y/n]")
-    press(tool, "y\r", "{question} [y/n]")
+    press(tool, "", mend_prompt)
+    press(tool, "y\r", replace_prompt)
     tool.type_text(each("n\r", "no\r", "\u{3}", "\u{4}"))
     expect tool.wait_for_exit(5s) == 1
     expect not screen(tool).contains("load>")
@@ -1121,14 +1083,12 @@ test "Ctrl-C at a dumb terminal's question ends the tool, and saves nothing" wit
   with_tool(() => {
     write_file("typed", steep)
     tool = start_command("TERM=dumb fan.curve", has_terminal: true)
-    press(tool, "", "{question} [y/n]")
+    press(tool, "", replace_prompt)
     tool.signal(:int)  // A real terminal sends this for Ctrl-C, unless its keys are raw.
     expect tool.wait_for_exit(5s) == 130
     expect read_file("fan.curve") == gentle
   })
 }
-
-const deeper = stalling_down_to("60", "90")
 
 const warning_heading = "WARNING: this edit lets the cabinet hunt at new loads\n"
 const deeper_warning = "{warning_heading}  90 <= load < 100 W\n"
@@ -1189,10 +1149,10 @@ test "the warning comes just before the question, even if the answers go to a fi
     write_file("typed", deeper)
     tool =
       start_command("{settings}fan.curve", has_piped_output: has_piped_output, has_terminal: true)
-    press(tool, "", "{deeper_warning}{question} [y/n]")
+    press(tool, "", "{deeper_warning}{replace_prompt}")
     press(tool, "y\r", "load>")
     expect read_file("fan.curve") == deeper
-    if has_piped_output { expect tool.stdout() == "{replaced}{help}\n" }
+    if has_piped_output { expect tool.stdout() == "{replaced}{help_text}\n" }
   })
 }
 
@@ -1202,16 +1162,16 @@ test "the warning compares with the curve in use, and not with the file or a dec
     write_file("fan.curve", stalling)
     write_file("typed", deeper)
     tool = start_command("fan.curve", has_terminal: true)
-    press(tool, "", "{deeper_warning}{question} [y/n]")
+    press(tool, "", "{deeper_warning}{replace_prompt}")
     press(tool, "n\r", "load>")
 
     write_file("fan.curve", deeper)
     write_file("typed", deeper)
-    press(tool, "edit\r", deeper_warning + overwrite)
+    press(tool, "edit\r", deeper_warning + overwrite_prompt)
     press(tool, "overwrite\r", "{replaced}load>")
 
     write_file("typed", stalling_down_to("60", "85"))
-    press(tool, "edit\r", "{warning_heading}  85 <= load < 90 W\n{question} [y/n]")
+    press(tool, "edit\r", "{warning_heading}  85 <= load < 90 W\n{replace_prompt}")
   })
 }
 
@@ -1220,8 +1180,8 @@ test "when the file is mended at the start, every load that hunts is new" with s
     write_file("fan.curve", "{stalling}70 100 310\n")
     write_file("typed", stalling)
     tool = start_command("fan.curve", has_terminal: true)
-    press(tool, "", "Mend it in the editor? [y/n]")
-    press(tool, "y\r", "{warning_heading}  100 <= load <= 130 W\n{question} [y/n]")
+    press(tool, "", mend_prompt)
+    press(tool, "y\r", "{warning_heading}  100 <= load <= 130 W\n{replace_prompt}")
   })
 }
 
@@ -1256,7 +1216,7 @@ fn Model.revise(edit self, tool: HostProcess, edited: Sample, reply: Reply) {
 
   seen = @file
   is_changed = seen is some(sample) and sample != @known
-  press_afresh(tool, "edit\r", if is_changed { overwrite } else { "save it? [y/n]" })
+  press_afresh(tool, "edit\r", if is_changed { overwrite_prompt } else { replace_prompt })
   expect read_file("shown") == @in_use.text
 
   match reply {
@@ -1283,7 +1243,7 @@ test "the curve in use and its file agree with a model, after any steps" (steps:
         :revise(edited, reply) => model.revise(tool, edited, reply)
         :revise_badly => {
           write_file("typed", unordered)
-          press_afresh(tool, "edit\r", "Mend it in the editor? [y/n]")
+          press_afresh(tool, "edit\r", mend_prompt)
           press_afresh(tool, "n\r", "{kept}load>")
         }
         :abort_the_editor(edited) => {
