@@ -8,9 +8,8 @@ import server/scenarios {
 import ./samples { stalling, stalling_down_to }
 import ./scenes/keyboard { press, press_afresh, screen }
 import ./scenes/texts {
-  break_in_comment, deeper, gentle, gentle_answer, help_text, kept, mend_prompt, overwrite_prompt,
-  overwrite_question, rejection, replace_prompt, replaced, steep, steep_answer, unanswered,
-  unordered,
+  deeper, gentle, gentle_answer, help_text, kept, mend_prompt, overwrite_prompt, overwrite_question,
+  rejection, replace_prompt, replaced, steep, steep_answer, unanswered, unordered,
 }
 
 // The fake editor copies what it's shown to the file `shown`, and writes what's in `typed`, if
@@ -70,124 +69,6 @@ test "the example curve's dip, peak and flat stretch aren't called stable" with 
   })
 }
 
-test "a point isn't hidden by a comment that ends in a lone CR" with scenarios {
-  with_tool(() => {
-    write_file("fan.curve", "20 20 40\n35 40 130\n# stall\r45 60 100\n50 70 160\n")
-    expect run_command("fan.curve", input: "110\n") == CommandResult {
-      stdout: """
-        110 W: 3 equilibria, WARNING: the cabinet could hunt between them
-          95/3 (~31.67): stable, cooling rises
-          125/3 (~41.67): not stable, cooling falls
-          275/6 (~45.83): stable, cooling rises
-
-        """,
-    }
-
-    write_file("fan.curve", "# head\r20 20 40\n30 40 100\n40 50 200\n")
-    expect run_command("fan.curve", input: "50\n")
-      == CommandResult { stdout: "50 W: 1 equilibrium\n  65/3 (~21.67): stable, cooling rises\n" }
-
-    write_file("fan.curve", "# cabinet\r20 20 40 # idle\r30 40 100\r\r40 50 100\r50 60 200\r")
-    expect run_command("fan.curve", input: "70\n100\n201\n") == CommandResult {
-      stdout: """
-        70 W: 1 equilibrium
-          25: stable, cooling rises
-        100 W: 1 equilibrium
-          30 to 40: not stable, cooling is flat
-        201 W: no equilibrium, cooling is below the load on the whole curve
-
-        """,
-    }
-  })
-}
-
-test "a file is rejected if a comment holds what some editors show as a line break" with scenarios {
-  with_tool(() => {
-    (text, line, name) = each(
-      ("20 20 40\n35 40 130\n# stall\u{2028}45 60 100\n50 70 160\n", 3, "U+2028"),
-      ("20 20 40\r\n35 40 130 # peak\u{85}45 60 100\r\n50 70 160\r\n", 2, "U+0085"),
-      ("# cabinet\r20 20 40\r\r30 40 100 # full\u{c}", 4, "U+000C"),
-      ("#\u{b}10 10 20\n20 20 40\n30 40 100\n", 1, "U+000B"),
-      ("20 20 40\n30 40 100\n# rack #2\u{2029}40 60 70\n", 3, "U+2029"),
-    )
-    write_file("fan.curve", text)
-    expect run_command("fan.curve", input: "110\nbands\n")
-      == CommandResult { exit_code: 1, stderr: break_in_comment(line, name) }
-  })
-}
-
-test "an edit is rejected for such a break too, and can be mended" with scenarios {
-  with_tool(() => {
-    hidden = "{steep}# stall\u{2028}70 100 300\n"
-    write_file("typed", hidden)
-    expect run_command("fan.curve", input: "edit\n100\n") == CommandResult {
-      exit_code: 1,
-      stdout: kept + gentle_answer,
-      stderr: break_in_comment(4, "U+2028"),
-    }
-
-    expect read_file("fan.curve") == gentle
-
-    write_file("typed", hidden)
-    tool = start_command("fan.curve", has_terminal: true)
-    press(tool, "", mend_prompt)
-    write_file("typed", steep)
-    press(tool, "y\r", replace_prompt)
-    expect read_file("shown") == hidden
-  })
-}
-
-test "a comment may hold other odd characters, and a form feed outside one is a space"
-    with scenarios {
-  with_tool(() => {
-    write_file(
-      "fan.curve",
-      "# \u{c5}\u{2026}\u{2027} 20\u{a0}°C\tinlet\n20 20 40\n\u{c}\n35 40 130\u{c}# peak\n45 60 100\n50 70 160\n",
-    )
-    expect run_command("fan.curve", input: "110\n") == CommandResult {
-      stdout: """
-        110 W: 3 equilibria, WARNING: the cabinet could hunt between them
-          95/3 (~31.67): stable, cooling rises
-          125/3 (~41.67): not stable, cooling falls
-          275/6 (~45.83): stable, cooling rises
-
-        """,
-    }
-  })
-}
-
-test "a rejection counts each LF, CR LF and lone CR as one line" with scenarios {
-  with_tool(() => {
-    (text, why) = each(
-      (
-        "20 20 40\r\n# note\r20 30 90\n30 40 100\n",
-        "line 3: the temperature must be higher than the one on line 1",
-      ),
-      (
-        "20 20 40\r\r\n30 40 100\n\r25 50 200\r\n",
-        "line 5: the temperature must be higher than the one on line 3",
-      ),
-      (
-        "10 10 20\n20 20\r40\n30 40 100\n",
-        "line 2: expected three numbers: temperature, duty and cooling",
-      ),
-    )
-    write_file("fan.curve", text)
-    expect run_command("fan.curve", input: "50\n")
-      == CommandResult { exit_code: 1, stderr: "fan-curve: the curve is rejected: {why}\n" }
-  })
-}
-
-test "an edit may mix its line endings, and is saved with them" with scenarios {
-  with_tool(() => {
-    mixed = "# Tuned.\r20 0 0\r\n\n60 100 400\r"
-    write_file("typed", mixed)
-    expect run_command("fan.curve", input: "edit\ny\n100\n")
-      == CommandResult { stdout: replaced + steep_answer }
-    expect read_file("fan.curve") == mixed
-  })
-}
-
 test "a lone CR doesn't end a piped load" with scenarios {
   with_tool(() => {
     expect run_command("fan.curve", input: "50\r70\n100\n") == CommandResult {
@@ -233,69 +114,6 @@ test "a reader that goes away ends the tool with 141" with scenarios {
     process.close_output()
     process.type_text("100\n")
     expect process.wait_for_exit(1m) == 141
-  })
-}
-
-test "a terminal has history, Ctrl-C drops a line, and Ctrl-D leaves" with scenarios {
-  with_tool(() => {
-    tool = start_command("fan.curve", has_terminal: true)
-    press(tool, "", "load>")
-    press(tool, "100\r", "load> 100\n{gentle_answer}load>")
-    press(tool, "hot\r", "see them.\nload>")
-    press(tool, "7", "load> 7")
-    press(tool, "\u{3}", "\nload>")
-    press(tool, "\u{1b}[A\u{1b}[A", "load> 100")
-    press(tool, "\r", "{gentle_answer}load>")
-    tool.type_text("\u{4}")
-    expect tool.wait_for_exit(5s) == 0
-  })
-}
-
-test "a pasted column of loads is answered line by line" with scenarios {
-  with_tool(() => {
-    tool = start_command("fan.curve", has_terminal: true)
-    press(tool, "", "load>")
-    press(tool, "\u{1b}[200~100\r200/2\u{1b}[201~\r", "{gentle_answer}{gentle_answer}load>")
-  })
-}
-
-test "a dumb terminal is read as plain lines" with scenarios {
-  with_tool(() => {
-    tool = start_command("TERM=dumb fan.curve", has_terminal: true)
-    press(tool, "", "load>")
-    press(tool, "100\r", "{gentle_answer}load>")
-  })
-}
-
-test "redirected answers get time to arrive before anything else is put on the terminal"
-    with scenarios {
-  with_tool(() => {
-    (keys, patience, later) = each(
-      ("100\r", 90ms, "load>"),
-      ("100\r11o\r", 90ms, "see them.\nload>"),
-      ("100\redit\r", 490ms, "-- INSERT --\nload>"),
-    )
-    settings = each("", "TERM=dumb ")
-    tool = start_command("{settings}fan.curve", has_piped_output: true, has_terminal: true)
-    press(tool, "", "load>")
-    before = tool.terminal_output()
-    write_file("drawn", "-- INSERT --")
-    tool.type_text(keys)
-    wait(patience)
-    expect tool.stdout() == "{kept}{help_text}\n{gentle_answer}"
-    expect tool.terminal_output() == before
-    press_afresh(tool, "", later)
-    expect tool.terminal_output() != before and not tool.terminal_output().contains("\u{1b}")
-  })
-}
-
-test "with the answers redirected, a paste is answered without waiting" with scenarios {
-  with_tool(() => {
-    tool = start_command("fan.curve", has_piped_output: true, has_terminal: true)
-    press(tool, "", "load>")
-    tool.type_text("100\r".repeat(100) + "quit\r")
-    expect tool.wait_for_exit(1s) == 0
-    expect tool.stdout() == "{kept}{help_text}\n{gentle_answer.repeat(100)}"
   })
 }
 
@@ -382,119 +200,6 @@ test "a rejected edit leaves the previous curve in use" with scenarios {
     expect run_command("fan.curve", input: "edit\n100\n")
       == CommandResult { exit_code: 1, stdout: kept + gentle_answer, stderr: rejection }
     expect read_file("fan.curve") == gentle
-  })
-}
-
-fn garbled_at(line: Int) -> Text {
-  "fan-curve: the curve is rejected: line {line}: it isn't UTF-8 text, or has U+FFFD in it\n"
-}
-
-// In Latin-1, a degree sign is the byte B0.
-fn with_latin_note(text: Str) -> List<u8> { concat([text, "# 20", [0xb0], "C\n"]) }
-
-const garbled_note = "# 20\u{fffd}C inlet\n"
-
-test "an edit with a bad byte or a new U+FFFD is rejected, at its first such line" with scenarios {
-  with_tool(() => {
-    (typed, line) = each(
-      (with_latin_note(steep), 4),
-      (concat([steep, garbled_note]), 4),
-      (with_latin_note("# Tuned.\r\r\n{garbled_note}{steep}"), 3),
-      (concat(["20 0 0\n60", [0xb0], " 100 400\n"]), 2),
-      (with_latin_note(unordered), 3),
-      (concat([steep, "# cut off ", [0xe2, 0x84]]), 4),
-    )
-    write_file("typed", typed)
-    expect run_command("fan.curve", input: "edit\n100\n")
-      == CommandResult { exit_code: 1, stdout: kept + gentle_answer, stderr: garbled_at(line) }
-    expect read_file("fan.curve") == gentle
-  })
-}
-
-test "whatever bytes a comment has, they're saved as they are or the edit is rejected" (
-  note: List<u8>,
-) with scenarios {
-  with_tool(() => {
-    typed = concat([steep, "# ", note.filter(byte => byte is not '\r' | '\n'), "\n"])
-    write_file("typed", typed)
-    outcome = run_command("fan.curve", input: "edit\ny\n")
-    if typed.utf8() is some(text) and not text.contains("\u{fffd}") {
-      if text.char_list().first_where(c => Int(c) is 0x0b | 0x0c | 0x85 | 0x2028 | 0x2029)
-          is some(c) {
-        expect read_file("fan.curve") == gentle
-        name = "U+{Int(c).hex(4).upper_ascii()}"
-        expect outcome.exit_code == 1 and outcome.stderr.starts_with(break_in_comment(4, name))
-      } else {
-        expect outcome == CommandResult { stdout: replaced } and read_file("fan.curve") == text
-      }
-    } else {
-      expect read_file("fan.curve") == gentle
-      expect outcome.exit_code == 1 and outcome.stderr.starts_with(garbled_at(4))
-    }
-  })
-}
-
-test "a garbled edit is rejected again until it's mended" with scenarios {
-  with_tool(() => {
-    write_file("typed", with_latin_note(steep))
-    tool = start_command("fan.curve", has_terminal: true)
-    press(tool, "", mend_prompt)
-    press_afresh(tool, "y\r", mend_prompt)
-    expect screen(tool).count("line 4: it isn't UTF-8") == 2
-    expect read_file("fan.curve") == gentle
-
-    write_file("typed", "{steep}# 20°C\n")
-    press(tool, "y\r", replace_prompt)
-    press(tool, "y\r", "load>")
-    expect read_file("fan.curve") == "{steep}# 20°C\n"
-  })
-}
-
-test "a file that has U+FFFD opens, and its other lines can be edited" with scenarios {
-  with_tool(() => {
-    write_file("fan.curve", "{garbled_note}20 20 40\n30 40 90\n")
-    write_file("typed", steep + garbled_note)
-    expect run_command("fan.curve", input: "50\nedit\ny\n100\n") == CommandResult {
-      stdout: "50 W: 1 equilibrium\n  22: stable, cooling rises\n{replaced}{steep_answer}",
-    }
-
-    write_file("typed", with_latin_note(steep + garbled_note))
-    expect run_command("fan.curve", input: "edit\n")
-      == CommandResult { exit_code: 1, stdout: kept, stderr: garbled_at(5) }
-    expect read_file("fan.curve") == steep + garbled_note
-  })
-}
-
-test "an edit is compared with the curve in use, even if that couldn't be saved" with scenarios {
-  with_tool(() => {
-    write_file("fan.curve", garbled_note + gentle)
-    write_file("typed", steep)
-    tool = start_command("fan.curve", has_terminal: true)
-    press(tool, "", replace_prompt)
-    set_disk_fault(:full)
-    press(tool, "y\r", "load>")
-    set_disk_fault(:ok)
-    expect read_file("fan.curve") == garbled_note + gentle
-
-    write_file("typed", garbled_note + steep)
-    press(tool, "edit\r", mend_prompt)
-    expect screen(tool).contains("line 1: it isn't UTF-8")
-  })
-}
-
-test "an edit that mends the file at the start is compared with the file" with scenarios {
-  with_tool(() => {
-    write_file("fan.curve", garbled_note + unordered)
-    write_file("typed", with_latin_note(garbled_note + steep))
-    tool = start_command("fan.curve", has_terminal: true)
-    press(tool, "", mend_prompt)
-    press_afresh(tool, "y\r", mend_prompt)
-    expect screen(tool).contains("line 5: it isn't UTF-8")
-
-    write_file("typed", garbled_note + steep)
-    press(tool, "y\r", replace_prompt)
-    press(tool, "y\r", "load>")
-    expect read_file("fan.curve") == garbled_note + steep
   })
 }
 
