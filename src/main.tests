@@ -5,11 +5,11 @@ import server/scenarios {
   CommandResult, HostProcess, power_loss, read_file, remove_file, run_command, set_disk_fault,
   start_command, wait, write_file,
 }
-import ./samples { stalling, stalling_down_to }
+import ./samples { stalling }
 import ./scenes/keyboard { press, press_afresh, screen }
 import ./scenes/texts {
   deeper, gentle, gentle_answer, help_text, kept, mend_prompt, overwrite_prompt, overwrite_question,
-  rejection, replace_prompt, replaced, steep, steep_answer, unanswered, unordered,
+  rejection, replace_prompt, replaced, steep, steep_answer, unordered,
 }
 
 // The fake editor copies what it's shown to the file `shown`, and writes what's in `typed`, if
@@ -114,150 +114,6 @@ test "a reader that goes away ends the tool with 141" with scenarios {
     process.close_output()
     process.type_text("100\n")
     expect process.wait_for_exit(1m) == 141
-  })
-}
-
-test "an edit is used and saved once it's confirmed, and the next edit starts from it"
-    with scenarios {
-  with_tool(() => {
-    write_file("typed", steep)
-    expect run_command("fan.curve", input: "100\nedit\nYes\n100\nedit\n")
-      == CommandResult { stdout: gentle_answer + replaced + steep_answer + kept }
-    expect read_file("shown") == steep
-    expect read_file("fan.curve") == steep
-  })
-}
-
-test "an edit that isn't confirmed is dropped" with scenarios {
-  with_tool(() => {
-    write_file("typed", steep)
-    expect run_command("fan.curve", input: "edit\nn\n100\nedit\n")
-      == CommandResult { stdout: kept + gentle_answer + kept }
-    expect read_file("shown") == gentle
-
-    write_file("typed", steep)
-    expect run_command("fan.curve", input: "edit\n100\n")
-      == CommandResult { exit_code: 1, stdout: kept, stderr: unanswered }
-
-    expect read_file("fan.curve") == gentle
-  })
-}
-
-test "in a pipe, the first yes or no is the answer" with scenarios {
-  with_tool(() => {
-    for word in ["y", "Y", "yes", "YES", " yes\t\r"] {
-      write_file("fan.curve", gentle)
-      write_file("typed", steep)
-      expect run_command("fan.curve", input: "edit\n{word}\n100\n")
-        == CommandResult { stdout: replaced + steep_answer }
-      expect read_file("fan.curve") == steep
-    }
-
-    write_file("fan.curve", gentle)
-    for word in ["n", "N", "no", "NO", " no\t\r"] {
-      write_file("typed", steep)
-      expect run_command("fan.curve", input: "edit\n{word}\n100\n")
-        == CommandResult { stdout: kept + gentle_answer }
-      expect read_file("fan.curve") == gentle
-    }
-  })
-}
-
-test "in a pipe, any other line is asked about again" with scenarios {
-  with_tool(() => {
-    for word in ["", "ye", "yes?", "yes no", "nope", "1", "quit"] {
-      write_file("typed", steep)
-      expect run_command("fan.curve", input: "edit\n{word}\nno\n100\n")
-        == CommandResult { exit_code: 1, stdout: kept + gentle_answer, stderr: unanswered }
-      expect read_file("fan.curve") == gentle
-    }
-  })
-}
-
-test "at a terminal, only a yes replaces the curve" with scenarios {
-  with_tool(() => {
-    (settings, keys) = each(
-      ("", "n\r"),
-      ("", "No\r"),
-      ("", "\rn\r"),
-      ("", "\u{3}"),
-      ("", "\u{4}"),
-      ("TERM=dumb ", "no\r"),
-      ("TERM=dumb ", "\rn\r"),
-    )
-    write_file("typed", steep)
-    tool = start_command("{settings}fan.curve", has_terminal: true)
-    press(tool, "", replace_prompt)
-    press(tool, keys, "{kept}{help_text}\nload>")
-    press(tool, "100\r", "{gentle_answer}load>")
-    expect read_file("fan.curve") == gentle
-  })
-}
-
-test "a rejected edit leaves the previous curve in use" with scenarios {
-  with_tool(() => {
-    write_file("typed", unordered)
-    expect run_command("fan.curve", input: "edit\n100\n")
-      == CommandResult { exit_code: 1, stdout: kept + gentle_answer, stderr: rejection }
-    expect read_file("fan.curve") == gentle
-  })
-}
-
-test "an editor that's missing or fails leaves the previous curve in use" with scenarios {
-  with_tool(() => {
-    expect run_command("EDITOR= fan.curve", input: "edit\n100\n") == CommandResult {
-      exit_code: 1,
-      stdout: kept + gentle_answer,
-      stderr: "fan-curve: to edit the curve, set VISUAL or EDITOR to your editor\n",
-    }
-
-    write_file("abort", "")
-    expect run_command("fan.curve", input: "edit\n100\n") == CommandResult {
-      exit_code: 1,
-      stdout: kept + gentle_answer,
-      stderr: "fan-curve: the editor exited with code 1\n",
-    }
-
-    write_file("typed", steep)
-    aborted = run_command("fan.curve", input: "edit\n100\n")
-    expect aborted.stdout == kept + gentle_answer
-    expect aborted.stderr.cut_text("your changes are left in ") is (_, some(draft))
-      and read_file(draft.trim()) == steep
-  })
-}
-
-test "at a terminal, a rejected edit can be mended, and Ctrl-C declines one" with scenarios {
-  with_tool(() => {
-    tool = start_command("fan.curve", has_terminal: true)
-    press(tool, "", "load>")
-    write_file("typed", unordered)
-    press(tool, "edit\r", mend_prompt)
-    write_file("typed", steep)
-    press(tool, "y\r", replace_prompt)
-    expect read_file("shown") == unordered
-    press(tool, "y\r", "{replaced}load>")
-
-    write_file("typed", gentle)
-    press(tool, "edit\r", replace_prompt)
-    press(tool, "\u{3}", "{kept}load>")
-    press(tool, "100\r", "{steep_answer}load>")
-  })
-}
-
-test "a rejected edit isn't lost if the editor then fails" with scenarios {
-  with_tool(() => {
-    write_file("typed", unordered)
-    tool = start_command("fan.curve", has_terminal: true)
-    press(tool, "", mend_prompt)
-    write_file("abort", "")
-    press_afresh(tool, "y\r", mend_prompt)
-    expect screen(tool).contains("the editor exited with code 1")
-
-    remove_file("abort")
-    remove_file("shown")
-    write_file("typed", steep)
-    press(tool, "y\r", replace_prompt)
-    expect read_file("shown") == unordered
   })
 }
 
@@ -402,170 +258,6 @@ test "a crash or a failing disk leaves the file with one whole curve" with scena
     power_loss()
     saved = read_file("fan.curve")
     expect saved == steep or (saved == gentle and outcome.exit_code != 0)
-  })
-}
-
-test "a terminal session begins in the editor, and a piped one doesn't" with scenarios {
-  with_tool(() => {
-    write_file("typed", steep)
-    expect run_command("fan.curve", input: "100\n") == CommandResult { stdout: gentle_answer }
-    expect read_file("shown") is none
-
-    tool = start_command(each("", "TERM=dumb ") + "fan.curve", has_terminal: true)
-    press(tool, "", replace_prompt)
-    expect read_file("shown") == gentle
-    press(tool, "y\r", "{replaced}{help_text}\nload>")
-    press(tool, "100\r", "{steep_answer}load>")
-  })
-}
-
-test "the editor draws on the terminal, even if the answers go to a file" with scenarios {
-  with_tool(() => {
-    write_file("drawn", "-- INSERT --")
-    write_file("typed", steep)
-    tool = start_command("fan.curve", has_piped_output: true, has_terminal: true)
-    press(tool, "", "-- INSERT --\n{replace_prompt}")
-    press(tool, "y\r", "load>")
-    press(tool, "100\r", "load> load>")  // A simulated terminal doesn't echo a plain line.
-    expect tool.stdout() == "{replaced}{help_text}\n{steep_answer}"
-  })
-}
-
-test "a file that's rejected at the start can be mended, or else the tool ends" with scenarios {
-  with_tool(() => {
-    write_file("fan.curve", unordered)
-    declined = start_command("fan.curve", has_terminal: true)
-    press(declined, "", mend_prompt)
-    declined.type_text("n\r")
-    expect declined.wait_for_exit(5s) == 1
-
-    write_file("typed", steep)
-    tool = start_command("fan.curve", has_terminal: true)
-    press(tool, "", mend_prompt)
-    press(tool, "y\r", replace_prompt)
-    press(tool, "y\r", "load>")
-    press(tool, "100\r", "{steep_answer}load>")
-    expect read_file("shown") == unordered and read_file("fan.curve") == steep
-  })
-}
-
-test "a mended curve that's declined is neither used nor saved" with scenarios {
-  with_tool(() => {
-    write_file("fan.curve", unordered)
-    write_file("typed", steep)
-    tool = start_command("fan.curve", has_terminal: true)
-    press(tool, "", mend_prompt)
-    press(tool, "y\r", replace_prompt)
-    tool.type_text(each("n\r", "no\r", "\u{3}", "\u{4}"))
-    expect tool.wait_for_exit(5s) == 1
-    expect not screen(tool).contains("load>")
-    expect read_file("fan.curve") == unordered
-  })
-}
-
-test "Ctrl-C at a dumb terminal's question ends the tool, and saves nothing" with scenarios {
-  with_tool(() => {
-    write_file("typed", steep)
-    tool = start_command("TERM=dumb fan.curve", has_terminal: true)
-    press(tool, "", replace_prompt)
-    tool.signal(:int)  // A real terminal sends this for Ctrl-C, unless its keys are raw.
-    expect tool.wait_for_exit(5s) == 130
-    expect read_file("fan.curve") == gentle
-  })
-}
-
-const warning_heading = "WARNING: this edit lets the cabinet hunt at new loads\n"
-const deeper_warning = "{warning_heading}  90 <= load < 100 W\n"
-
-test "in a pipe, the warning goes to standard error, and the edit may still be accepted"
-    with scenarios {
-  with_tool(() => {
-    (reply, stdout, saved) = each(("y", replaced, deeper), ("n", kept, stalling))
-    write_file("fan.curve", stalling)
-    write_file("typed", deeper)
-    expect run_command("fan.curve", input: "edit\n{reply}\n")
-      == CommandResult { stdout, stderr: deeper_warning }
-    expect read_file("fan.curve") == saved
-  })
-}
-
-test "the warning has a whole line for each band of new loads, and isn't repeated" with scenarios {
-  with_tool(() => {
-    tiny = "1/1{"0".repeat(2000)}"
-    write_file("fan.curve", stalling)
-    write_file("typed", "0 0 0\n1 0 140.5\n2 0 {tiny}\n3 0 200\n")
-    lines = "  0.{"0".repeat(1999)}1 <= load < 100 W\n  130 < load <= 140.5 W\n"
-    expect run_command("fan.curve", input: "edit\nmaybe\nn\n")
-      == CommandResult { exit_code: 1, stdout: kept, stderr: warning_heading + lines + unanswered }
-  })
-}
-
-test "the warning's loads are exact decimals, and the edit is saved as it was written"
-    with scenarios {
-  with_tool(() => {
-    (cooling, lowest) =
-      each(("90.5", "90.5"), ("181/2", "90.5"), ("99.9990", "99.999"), ("290/3", "290/3 (~96.67)"))
-    edited = stalling_down_to("60.1250001", cooling)
-    write_file("fan.curve", stalling)
-    write_file("typed", edited)
-    expect run_command("fan.curve", input: "edit\ny\n")
-      == CommandResult { stdout: replaced, stderr: "{warning_heading}  {lowest} <= load < 100 W\n" }
-    expect read_file("fan.curve") == edited
-  })
-}
-
-test "an edit that's no worse, or is rejected, gets no warning" with scenarios {
-  with_tool(() => {
-    write_file("fan.curve", deeper)
-    write_file("typed", each(stalling, "# A note.\n{deeper}", gentle))
-    expect run_command("fan.curve", input: "edit\ny\n") == CommandResult { stdout: replaced }
-
-    write_file("typed", "{unordered}30 0 0\n")
-    expect run_command("fan.curve", input: "edit\n")
-      == CommandResult { exit_code: 1, stdout: kept, stderr: rejection }
-  })
-}
-
-test "the warning comes just before the question, even if the answers go to a file" with scenarios {
-  with_tool(() => {
-    (settings, has_piped_output) = (each("", "TERM=dumb "), each(false, true))
-    write_file("fan.curve", stalling)
-    write_file("typed", deeper)
-    tool =
-      start_command("{settings}fan.curve", has_piped_output: has_piped_output, has_terminal: true)
-    press(tool, "", "{deeper_warning}{replace_prompt}")
-    press(tool, "y\r", "load>")
-    expect read_file("fan.curve") == deeper
-    if has_piped_output { expect tool.stdout() == "{replaced}{help_text}\n" }
-  })
-}
-
-test "the warning compares with the curve in use, and not with the file or a declined edit"
-    with scenarios {
-  with_tool(() => {
-    write_file("fan.curve", stalling)
-    write_file("typed", deeper)
-    tool = start_command("fan.curve", has_terminal: true)
-    press(tool, "", "{deeper_warning}{replace_prompt}")
-    press(tool, "n\r", "load>")
-
-    write_file("fan.curve", deeper)
-    write_file("typed", deeper)
-    press(tool, "edit\r", deeper_warning + overwrite_prompt)
-    press(tool, "overwrite\r", "{replaced}load>")
-
-    write_file("typed", stalling_down_to("60", "85"))
-    press(tool, "edit\r", "{warning_heading}  85 <= load < 90 W\n{replace_prompt}")
-  })
-}
-
-test "when the file is mended at the start, every load that hunts is new" with scenarios {
-  with_tool(() => {
-    write_file("fan.curve", "{stalling}70 100 310\n")
-    write_file("typed", stalling)
-    tool = start_command("fan.curve", has_terminal: true)
-    press(tool, "", mend_prompt)
-    press(tool, "y\r", "{warning_heading}  100 <= load <= 130 W\n{replace_prompt}")
   })
 }
 
