@@ -4,7 +4,7 @@ import io
 import system
 import server/scenarios { CommandResult, run_command, start_command, write_file }
 import ./samples { stalling }
-import ./scenes/texts { gentle, gentle_answer, help_text, rejection, unordered }
+import ./scenes/texts { gentle, gentle_answer, help_text, not_a_load, rejection, unordered }
 
 // The fake editor copies what it's shown to the file `shown`, and writes what's in `typed`, if
 // there's such a file. It prints what's in `drawn`, if there's such a file. It exits with 1 if
@@ -65,21 +65,78 @@ test "the example curve's dip, peak and flat stretch aren't called stable" with 
 
 test "a lone CR doesn't end a piped load" with scenarios {
   with_tool(() => {
-    expect run_command("fan.curve", input: "50\r70\n100\n") == CommandResult {
-      exit_code: 1,
-      stdout: gentle_answer,
-      stderr: "fan-curve: \"50\\x0d70\" isn't a heat load or a command. Type help to see them.\n",
-    }
+    expect run_command("fan.curve", input: "50\r70\n100\n")
+      == CommandResult { exit_code: 1, stdout: gentle_answer, stderr: not_a_load("50\\x0d70") }
   })
 }
 
 test "a bad line is reported safely, and the next is still answered" with scenarios {
   with_tool(() => {
-    expect run_command("fan.curve", input: "hot\u{1b}[2J\n100\n") == CommandResult {
-      exit_code: 1,
-      stdout: gentle_answer,
-      stderr: "fan-curve: \"hot\\x1b[2J\" isn't a heat load or a command. Type help to see them.\n",
+    expect run_command("fan.curve", input: "hot\u{1b}[2J\n100\n")
+      == CommandResult { exit_code: 1, stdout: gentle_answer, stderr: not_a_load("hot\\x1b[2J") }
+  })
+}
+
+test "spaces around a command or a load don't matter" with scenarios {
+  with_tool(() => {
+    write_file("fan.curve", stalling)
+    expect run_command("fan.curve", input: "\n  help \n\t130 \r\n\nquit\n110\n") == CommandResult {
+      stdout: """
+        {help_text}
+        130 W: 2 equilibria, WARNING: the cabinet could hunt between them
+          35: not stable, cooling peaks
+          95/2 (~47.50): stable, cooling rises
+
+        """,
     }
+  })
+}
+
+test "a typo, a unit, an exponent and a command in capitals are refused" with scenarios {
+  with_tool(() => {
+    write_file("fan.curve", stalling)
+    refused = ["11o", "110 W", "1e2", "QUIT"]
+    expect run_command("fan.curve", input: "{refused.join("\n")}\n+70") == CommandResult {
+      exit_code: 1,
+      stdout: "70 W: 1 equilibrium\n  25: stable, cooling rises\n",
+      stderr: refused.map(line => not_a_load(line)).join(""),
+    }
+  })
+}
+
+test "a curve may have a byte-order mark, tabs and temperatures below zero" with scenarios {
+  with_tool(() => {
+    write_file(
+      "fan.curve",
+      "\u{feff}# outdoor cabinet\n-20\t0\t80\n-7.5\t25\t30\n1/3 60 90\n10 100 60\n",
+    )
+    expect run_command("fan.curve", input: "80\n30\n60\n") == CommandResult {
+      stdout: """
+        80 W: 3 equilibria, WARNING: the cabinet could hunt between them
+          -20: not stable, cooling falls
+          -35/36 (~-0.97): stable, cooling rises
+          32/9 (~3.56): not stable, cooling falls
+        30 W: 1 equilibrium
+          -15/2 (~-7.50): not stable, cooling dips
+        60 W: 3 equilibria, WARNING: the cabinet could hunt between them
+          -15: not stable, cooling falls
+          -43/12 (~-3.58): stable, cooling rises
+          10: not stable, cooling falls
+
+        """,
+    }
+  })
+}
+
+test "a file with a bad number, or with only one point, is rejected" with scenarios {
+  with_tool(() => {
+    (text, load, why) = each(
+      ("20 20 40\n\n35 40% 130\n45 60 100\n", 110, "line 3: \"40%\" isn't a number"),
+      ("# only one point\n20 20 40\n", 40, "a curve needs at least two points"),
+    )
+    write_file("fan.curve", text)
+    expect run_command("fan.curve", input: "{load}\n")
+      == CommandResult { exit_code: 1, stderr: "fan-curve: the curve is rejected: {why}\n" }
   })
 }
 

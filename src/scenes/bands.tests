@@ -2,7 +2,7 @@
 import server/scenarios { CommandResult, run_command, write_file }
 import ../main { with_tool }
 import ../samples { stalling }
-import ./texts { replaced, steep }
+import ./texts { not_a_load, replaced, steep }
 
 const usage = "fan-curve: type bands for all loads, or bands LOW HIGH with the lower load first, as in bands 150 350\n"
 
@@ -130,6 +130,25 @@ test "a curve that's flat or only falls has bands, and nothing to blame" with sc
   })
 }
 
+test "a load that matches two flat stretches hunts, and is in that band" with scenarios {
+  with_tool(() => {
+    write_file("fan.curve", "10 10 50\n20 20 50\n30 30 50\n40 40 70\n50 50 50\n60 60 50\n")
+    expect run_command("fan.curve", input: "50\nbands\n") == CommandResult {
+      stdout: """
+        50 W: 2 equilibria, WARNING: the cabinet could hunt between them
+          10 to 30: not stable, cooling is flat
+          50 to 60: not stable, cooling is flat
+        load < 50 W: no equilibrium, cooling is above the load
+        50 <= load < 70 W: several equilibria, WARNING: the cabinet could hunt between them
+          40 to 50: cooling falls from 70 to 50 W, duty 40 to 50
+        load = 70 W: 1 equilibrium, not stable
+        load > 70 W: no equilibrium, cooling is below the load
+
+        """,
+    }
+  })
+}
+
 test "a bad range is refused with the usage, and the next line is still answered" with scenarios {
   with_tool(() => {
     write_file("fan.curve", stalling)
@@ -145,10 +164,8 @@ test "a bad range is refused with the usage, and the next line is still answered
         == CommandResult { exit_code: 1, stderr: usage }
     }
 
-    expect run_command("fan.curve", input: "bands1 2\n") == CommandResult {
-      exit_code: 1,
-      stderr: "fan-curve: \"bands1 2\" isn't a heat load or a command. Type help to see them.\n",
-    }
+    expect run_command("fan.curve", input: "bands1 2\n")
+      == CommandResult { exit_code: 1, stderr: not_a_load("bands1 2") }
   })
 }
 

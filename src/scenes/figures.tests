@@ -53,6 +53,26 @@ test "a load is written by its value, however it was typed" with scenarios {
   })
 }
 
+test "a load is only rounded if it has no equilibrium, and stays clear of the curve"
+    with scenarios {
+  with_tool(() => {
+    write_file("fan.curve", stalling)
+    input = "300.126\n300.004\n39.995\n-0.004\n1000/3\n99.999\n"
+    expect run_command("fan.curve", input) == CommandResult {
+      stdout: """
+        300.13 W: no equilibrium, cooling is below the load on the whole curve
+        300.004 W: no equilibrium, cooling is below the load on the whole curve
+        39.995 W: no equilibrium, cooling is above the load on the whole curve
+        0 W: no equilibrium, cooling is above the load on the whole curve
+        1000/3 W: no equilibrium, cooling is below the load on the whole curve
+        99.999 W: 1 equilibrium
+          179999/6000 (~30.00): stable, cooling rises
+
+        """,
+    }
+  })
+}
+
 test "the ends of a range are decimals too" with scenarios {
   with_tool(() => {
     write_file("fan.curve", stalling)

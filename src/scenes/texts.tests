@@ -16,6 +16,10 @@ pub fn break_in_comment(line: Int, name: Str) -> Text {
   "fan-curve: the curve is rejected: line {line}: a comment holds {name}, which some editors show as a line break\n"
 }
 
+pub fn not_a_load(shown: Str) -> Text {
+  "fan-curve: \"{shown}\" isn't a heat load or a command. Type help to see them.\n"
+}
+
 // A prompt is how the screen ends while a question waits for its answer.
 pub const mend_prompt = "Mend it in the editor? [y/n]"
 
