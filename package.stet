@@ -5,4 +5,4 @@ limits src/main.stet
   may edit $1, $TMPDIR, /tmp
   // The editor is whatever VISUAL or EDITOR names.
   may run anything
-  only src/workbench may use programs
+  only src/editor may use programs

@@ -32,7 +32,7 @@ claim never uses band_report.answer except [answer_bands]
 claim never uses answer_bands except [answer_lines]
 claim never uses workbench.wants_to_replace except [workbench.offer]
 claim never uses Dialog.warn_before_question except [workbench.offer]
-claim never uses workbench.offer except [workbench.mend, Workbench.edit_curve]
+claim never uses workbench.offer except [workbench.start_from_rejected, Workbench.edit_curve]
 
 // Standard error may be a file, so the program's own messages only go there by way of the dialog.
 claim never uses Log except [

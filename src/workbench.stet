@@ -1,16 +1,12 @@
 // Holds the curve that's in use, and replaces it with what the engineer writes in their editor.
-import exec
 import io
-import user
 import ./band_report
-import ./curve as curves { Curve }
+import ./curve { Curve }
 import ./curve_file { CurveFile }
 import ./dialog { Dialog }
+import ./editor
 import ./text_lines { adds_no_garbled_line }
-
-// A valid curve, and the text that it was read from, with the engineer's comments and layout.
-pub type Version { pub readonly text: Text, pub readonly curve: Curve }
-  claim @curve.is_read_from(@text)
+import ./version as versions { Version }
 
 pub type Workbench { file: CurveFile, pub readonly in_use: Version }
 
@@ -33,29 +29,32 @@ pub fn Workbench.open(path: Path, edit engineer: Dialog) -> Workbench? {
   }
 
   file = CurveFile.read(path)
-  in_use = validate(file.known, edit engineer) else return mend(file, edit engineer)
+  in_use = versions.validate(file.known, edit engineer)
+    else return start_from_rejected(file, edit engineer)
   var bench = Workbench { file, in_use }
   if engineer.session.is_at_terminal() { bench.edit_curve(edit engineer) }
   bench
 }
 
-// Starts from a file that was rejected, so there's no previous curve to fall back on.
-fn mend(take file: CurveFile, edit engineer: Dialog) -> Workbench? {
+// There's no previous curve to fall back on, so a session only starts if the file is mended.
+fn start_from_rejected(take file: CurveFile, edit engineer: Dialog) -> Workbench? {
   claim if succeeds {
     if result is some(bench) { was_accepted(bench.in_use) } else { offer never returned true }
   }
 
-  claim before offer(edited, _, _, _) { last revise returned some(revised) and edited == revised }
+  claim before offer(edited, _, _, _) {
+    last editor.revise returned some(revised) and edited == revised
+  }
 
   // The editor starts from the file, and no curve is offered with a garbled line that it lacks.
-  claim before revise(text, _) { text == (old file).known }
+  claim before editor.revise(text, _) { text == (old file).known }
   claim before offer(edited, _, _, _) { adds_no_garbled_line(edited.text, (old file).known) }
 
   // No curve is in use, so every load that hunts is new.
   claim before offer(_, previous, _, _) { previous is none }
 
-  if not wants_to_mend(edit engineer) { return none }
-  in_use = try revise(file.known, edit engineer)
+  if not editor.wants_to_mend(edit engineer) { return none }
+  in_use = try editor.revise(file.known, edit engineer)
   if offer(in_use, none, edit file, edit engineer) { Workbench { file, in_use } } else { none }
 }
 
@@ -69,15 +68,18 @@ pub fn Workbench.edit_curve(edit self, edit engineer: Dialog) {
   }
 
   // The editor starts from the curve in use, and any other curve that it gives is offered.
-  claim before revise(text, _) { text == (old self).in_use.text }
-  claim before offer(edited, _, _, _) { last revise returned some(revised) and edited == revised }
+  claim before editor.revise(text, _) { text == (old self).in_use.text }
+  claim before offer(edited, _, _, _) {
+    last editor.revise returned some(revised) and edited == revised
+  }
+
   claim if succeeds {
-    last revise returned revised
+    last editor.revise returned revised
       and (revised is none or revised?.text == old @in_use.text or offer called)
   }
 
   // A rejected edit is never offered.
-  claim before wants_to_replace(_, _, _) { last validate returned some(_) }
+  claim before wants_to_replace(_, _, _) { last versions.validate returned some(_) }
 
   // Nor is one with a garbled line that the curve in use doesn't have.
   claim before offer(edited, _, _, _) { adds_no_garbled_line(edited.text, (old self).in_use.text) }
@@ -85,7 +87,7 @@ pub fn Workbench.edit_curve(edit self, edit engineer: Dialog) {
   // The warning compares the edit with the curve in use.
   claim before offer(_, previous, _, _) { previous == (old self).in_use.curve }
 
-  if revise(@in_use.text, edit engineer) is some(edited)
+  if editor.revise(@in_use.text, edit engineer) is some(edited)
       and not @is_used_and_saved(edited)
       and offer(edited, @in_use.curve, edit @file, edit engineer) {
     @in_use = edited
@@ -188,94 +190,4 @@ fn wants_to_replace(has_other_changes: Bool, is_at_terminal: Bool, edit engineer
   if not has_other_changes { return engineer.confirm("Replace the curve and save it?") }
   if not is_at_terminal { return engineer.confirm(overwrite_question) }
   engineer.confirm_overwrite(overwrite_question)
-}
-
-spec fn was_saved_by_editor(text: Str) -> Bool {
-  any user.any_editor(_, _, _) returned :saved(saved) { saved == text }
-}
-
-// Runs the editor until it gives a valid curve. Returns none if its first run fails, or if the
-// engineer gives up.
-fn revise(text: Str, edit engineer: Dialog) -> Version? {
-  // The editor only sees this text or its own work, and the curve is one that it saved.
-  claim before user.any_editor(shown, _, _) { shown == text or was_saved_by_editor(shown) }
-  claim if succeeds and result is some(version) { was_saved_by_editor(version.text) }
-
-  // Once the editor has saved some work, only the engineer can give it up.
-  claim if succeeds and result is none {
-    user.any_editor never returned :saved(_) or last wants_to_mend returned false
-  }
-
-  // Its work is only sent back if it was rejected against the text that the edit began with.
-  claim before wants_to_mend(_) {
-    last validate_edit(rejected, previous, _) returned none
-      and was_saved_by_editor(rejected)
-      and previous == text
-  }
-
-  var draft = try run_editor(text, edit engineer)
-  loop {
-    invariant was_saved_by_editor(draft)
-
-    if validate_edit(draft, text, edit engineer) is some(version) { return version }
-    if not wants_to_mend(edit engineer) { return none }
-    if run_editor(draft, edit engineer) is some(mended) { draft = mended }
-  }
-}
-
-// A script isn't asked, since its next line wasn't written as an answer to this.
-fn wants_to_mend(edit engineer: Dialog) -> Bool {
-  engineer.session.is_at_terminal() and engineer.confirm("Mend it in the editor?")
-}
-
-fn validate_edit(draft: Str, previous: Str, edit engineer: Dialog) -> Version? {
-  // An edit is only rejected for a newly garbled line, or for not being a curve.
-  claim (result is not none)
-    == (adds_no_garbled_line(draft, previous) and curves.parse(draft) returns _)
-
-  if text_lines.first_newly_garbled(draft, previous) is some(line) {
-    engineer.complain(
-      "the curve is rejected: line {line}: it isn't UTF-8 text, or has U+FFFD in it"
-    )
-    return none
-  }
-
-  validate(draft, edit engineer)
-}
-
-fn validate(text: Str, edit engineer: Dialog) -> Version? {
-  curve = curves.parse(text) catch why {
-    engineer.complain("the curve is rejected: {why}")
-    return none
-  }
-
-  Version { text, curve }
-}
-
-fn run_editor(text: Str, edit engineer: Dialog) -> Text? {
-  claim if result is none { user.any_editor never returned :saved(_) }
-
-  outcome = engineer.lend_terminal(
-    () => user.any_editor(text, io.temp_folder(), ".curve")
-  ) catch e {
-    engineer.complain("the curve couldn't be edited: {e}")
-    return none
-  }
-
-  engineer.complain(match outcome {
-    :saved(edited) => return edited
-    :no_editor => "to edit the curve, set VISUAL or EDITOR to your editor"
-    :failed(status) => describe_failure(status)
-    :draft_left(path, status) => "{describe_failure(status)}, and your changes are left in {path}"
-  })
-
-  none
-}
-
-fn describe_failure(status: exec.ExitStatus) -> Text {
-  if status is :exited(code) {
-    "the editor exited with code {code}"
-  } else {
-    "the editor failed: {status}"
-  }
 }
