@@ -13,13 +13,14 @@ import ./curve_file { CurveFile }
 import ./dialog { Dialog }
 import ./fraction
 import ./load_range
+import ./replacement
 import ./report
 import ./session { Session }
 import ./workbench { Workbench }
 
 // The only files that are written are the editor's draft and an edit that was offered for saving.
 claim never uses files except [files.read, user.any_editor, CurveFile.save]
-claim never uses CurveFile.save except [workbench.offer]
+claim never uses CurveFile.save except [replacement.offer]
 
 // After the start, the curve's path is only read by a look or a save, which don't wait on a pipe.
 claim never uses files except [CurveFile.read, CurveFile.look, CurveFile.save, user.any_editor]
@@ -30,9 +31,9 @@ claim never uses report.answer except [answer_load]
 claim never uses answer_load except [answer_lines]
 claim never uses band_report.answer except [answer_bands]
 claim never uses answer_bands except [answer_lines]
-claim never uses workbench.wants_to_replace except [workbench.offer]
-claim never uses Dialog.warn_before_question except [workbench.offer]
-claim never uses workbench.offer except [workbench.start_from_rejected, Workbench.edit_curve]
+claim never uses replacement.wants_to_replace except [replacement.offer]
+claim never uses Dialog.warn_before_question except [replacement.offer]
+claim never uses replacement.offer except [workbench.start_from_rejected, Workbench.edit_curve]
 
 // Standard error may be a file, so the program's own messages only go there by way of the dialog.
 claim never uses Log except [

@@ -1,10 +1,9 @@
 // Holds the curve that's in use, and replaces it with what the engineer writes in their editor.
 import io
-import ./band_report
-import ./curve { Curve }
 import ./curve_file { CurveFile }
 import ./dialog { Dialog }
 import ./editor
+import ./replacement { offer }
 import ./text_lines { adds_no_garbled_line }
 import ./version as versions { Version }
 
@@ -60,7 +59,7 @@ fn start_from_rejected(take file: CurveFile, edit engineer: Dialog) -> Workbench
 
 pub fn Workbench.edit_curve(edit self, edit engineer: Dialog) {
   // The previous curve stays in use unless the engineer agrees to replace it.
-  claim @in_use == old @in_use or last wants_to_replace returned true
+  claim @in_use == old @in_use or replacement.was_told_to_replace()
 
   // If they do, the curve in use is the one that they were asked about.
   claim if succeeds {
@@ -79,7 +78,7 @@ pub fn Workbench.edit_curve(edit self, edit engineer: Dialog) {
   }
 
   // A rejected edit is never offered.
-  claim before wants_to_replace(_, _, _) { last versions.validate returned some(_) }
+  claim before replacement.wants_to_replace(_, _) { last versions.validate returned some(_) }
 
   // Nor is one with a garbled line that the curve in use doesn't have.
   claim before offer(edited, _, _, _) { adds_no_garbled_line(edited.text, (old self).in_use.text) }
@@ -99,95 +98,4 @@ pub fn Workbench.edit_curve(edit self, edit engineer: Dialog) {
 
 fn Workbench.is_used_and_saved(self, version: Version) -> Bool {
   version.text == @in_use.text and version.text == @file.known
-}
-
-// Asks whether to replace the curve, and saves it if so. A curve that can't be saved is still
-// accepted, so that one from a read-only file can be tuned.
-fn offer(edited: Version, previous: Curve?, edit file: CurveFile, edit engineer: Dialog) -> Bool {
-  claim before CurveFile.save(_, _, text) {
-    text == edited.text and last wants_to_replace returned true
-  }
-
-  // The answer decides. A yes is followed by a try at saving, unless it's a script's and the file
-  // was changed elsewhere.
-  claim wants_to_replace.calls.size <= 1
-  claim if succeeds { result == (last wants_to_replace returned true) }
-  claim if succeeds and result {
-    CurveFile.save called
-      or (last CurveFile.has_other_changes returned true
-        and last wants_to_replace(_, is_at_terminal, _) returned true
-        and not is_at_terminal)
-  }
-
-  claim before wants_to_replace(_, is_at_terminal, _) {
-    is_at_terminal == (old engineer).session.is_at_terminal()
-  }
-
-  // A change that was made elsewhere is only overwritten if the terminal showed the question that
-  // says so, and the engineer typed a word that's no answer to any other.
-  claim before CurveFile.save(_, seen, _) {
-    if seen.bytes is some(bytes) and bytes != (old file).known.bytes {
-      last wants_to_replace(has_other_changes, is_at_terminal, _) returned true
-        and has_other_changes
-        and is_at_terminal
-        and dialog.was_shown((old engineer).session, overwrite_question)
-        and dialog.was_told_to_overwrite()
-    }
-  }
-
-  // The question comes after this edit's warning, if it has one, and after no other.
-  claim before wants_to_replace(_, _, _) {
-    if band_report.warning(edited.curve, previous) is some(text) {
-      Dialog.warn_before_question.calls.size == 1
-        and last Dialog.warn_before_question(_, shown) returned _
-        and shown == text
-    } else {
-      Dialog.warn_before_question never called
-    }
-  }
-
-  if band_report.warning(edited.curve, previous) is some(text) {
-    engineer.warn_before_question(text)
-  }
-
-  seen = file.look()
-  is_changed = file.has_other_changes(seen)
-  is_at_terminal = engineer.session.is_at_terminal()
-  if not wants_to_replace(is_changed, is_at_terminal, edit engineer) { return false }
-
-  // A script's yes was written without knowing of the change.
-  if is_changed and not is_at_terminal {
-    engineer.complain("the curve wasn't saved, since the file was changed elsewhere")
-    return true
-  }
-
-  file.save(seen, edited.text) catch e {
-    engineer.complain("the curve couldn't be saved, so type edit to try again: {e}")
-  }
-
-  true
-}
-
-const overwrite_question = "The file was changed elsewhere. Replace the curve, and overwrite that?"
-
-fn wants_to_replace(has_other_changes: Bool, is_at_terminal: Bool, edit engineer: Dialog) -> Bool {
-  claim Dialog.confirm.calls.size + Dialog.confirm_overwrite.calls.size <= 1
-  claim if succeeds {
-    result
-      == if has_other_changes and is_at_terminal {
-        last Dialog.confirm_overwrite returned true
-      } else {
-        last Dialog.confirm returned true
-      }
-  }
-
-  claim before Dialog.confirm(_, question) {
-    question.starts_with(
-      if has_other_changes { "The file was changed" } else { "Replace the curve" }
-    )
-  }
-
-  if not has_other_changes { return engineer.confirm("Replace the curve and save it?") }
-  if not is_at_terminal { return engineer.confirm(overwrite_question) }
-  engineer.confirm_overwrite(overwrite_question)
 }
