@@ -14,6 +14,11 @@ spec fn was_accepted(version: Version) -> Bool {
   last offer(offered, _, _, _) returned true and offered == version
 }
 
+// True if this is the version that the editor last gave.
+spec fn was_just_edited(version: Version) -> Bool {
+  last editor.revise returned some(revised) and version == revised
+}
+
 // Reads the curve, and at a terminal opens it in the editor. Elsewhere that waits for an `edit`
 // line, since an editor would take the piped loads for keys. Returns none if no valid curve
 // results.
@@ -37,20 +42,22 @@ pub fn Workbench.open(path: Path, edit engineer: Dialog) -> Workbench? {
 
 // There's no previous curve to fall back on, so a session only starts if the file is mended.
 fn start_from_rejected(take file: CurveFile, edit engineer: Dialog) -> Workbench? {
+  spec rejected = (old file).known
+
+  // Rule 6 in NOTES.md: the session starts exactly when a curve is accepted, and with that curve.
   claim if succeeds {
     if result is some(bench) { was_accepted(bench.in_use) } else { offer never returned true }
   }
 
-  claim before offer(edited, _, _, _) {
-    last editor.revise returned some(revised) and edited == revised
-  }
+  // Rule 9: no curve is offered with a garbled line that the file doesn't have.
+  claim before offer(edited, _, _, _) { adds_no_garbled_line(edited.text, rejected) }
 
-  // The editor starts from the file, and no curve is offered with a garbled line that it lacks.
-  claim before editor.revise(text, _) { text == (old file).known }
-  claim before offer(edited, _, _, _) { adds_no_garbled_line(edited.text, (old file).known) }
-
-  // No curve is in use, so every load that hunts is new.
+  // Rule 11: no curve is in use, so every load that hunts is new.
   claim before offer(_, previous, _, _) { previous is none }
+
+  // The editor starts from the file, and only its curve is offered.
+  claim before editor.revise(text, _) { text == rejected }
+  claim before offer(edited, _, _, _) { was_just_edited(edited) }
 
   if not editor.wants_to_mend(edit engineer) { return none }
   in_use = try editor.revise(file.known, edit engineer)
@@ -58,33 +65,30 @@ fn start_from_rejected(take file: CurveFile, edit engineer: Dialog) -> Workbench
 }
 
 pub fn Workbench.edit_curve(edit self, edit engineer: Dialog) {
-  // The previous curve stays in use unless the engineer agrees to replace it.
-  claim @in_use == old @in_use or replacement.was_told_to_replace()
+  spec previous = (old self).in_use
 
-  // If they do, the curve in use is the one that they were asked about.
-  claim if succeeds {
-    if offer returned true { was_accepted(@in_use) } else { @in_use == old @in_use }
-  }
-
-  // The editor starts from the curve in use, and any other curve that it gives is offered.
-  claim before editor.revise(text, _) { text == (old self).in_use.text }
-  claim before offer(edited, _, _, _) {
-    last editor.revise returned some(revised) and edited == revised
-  }
-
-  claim if succeeds {
-    last editor.revise returned revised
-      and (revised is none or revised?.text == old @in_use.text or offer called)
-  }
-
-  // A rejected edit is never offered.
+  // Rule 5 in NOTES.md: a rejected edit is never asked about.
   claim before replacement.wants_to_replace(_, _) { last versions.validate returned some(_) }
 
-  // Nor is one with a garbled line that the curve in use doesn't have.
-  claim before offer(edited, _, _, _) { adds_no_garbled_line(edited.text, (old self).in_use.text) }
+  // Rule 6: the curve only changes after a yes, even if this fails, and then to the one offered.
+  claim @in_use == previous or replacement.was_told_to_replace()
+  claim if succeeds {
+    if offer returned true { was_accepted(@in_use) } else { @in_use == previous }
+  }
 
-  // The warning compares the edit with the curve in use.
-  claim before offer(_, previous, _, _) { previous == (old self).in_use.curve }
+  // Rule 9: no curve is offered with a garbled line that the curve in use doesn't have.
+  claim before offer(edited, _, _, _) { adds_no_garbled_line(edited.text, previous.text) }
+
+  // Rule 11: the warning compares the edit with the curve in use.
+  claim before offer(_, compared, _, _) { compared == previous.curve }
+
+  // The editor starts from the curve in use. Only its curve is offered, and always if it's changed.
+  claim before editor.revise(text, _) { text == previous.text }
+  claim before offer(edited, _, _, _) { was_just_edited(edited) }
+  claim if succeeds {
+    last editor.revise returned revised
+      and (revised is none or revised?.text == previous.text or offer called)
+  }
 
   if editor.revise(@in_use.text, edit engineer) is some(edited)
       and not @is_used_and_saved(edited)
