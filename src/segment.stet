@@ -2,7 +2,7 @@
 import ./curve { Point, is_cooler }
 import ./exact { Ratio }
 import ./fraction { Fraction }
-import ./lines { Line }
+import ./line_algebra { Line }
 
 // The spec's linear interpolation.
 pub spec fn cooling_at(from: Point, to: Point, temperature: Ratio) -> Ratio {
@@ -66,11 +66,11 @@ pub proof fn crossing_is_the_one_solution(from: Point, to: Point, load: Ratio, t
     == temperature.equals(crossing(from, to, load))
 
   ends_give_the_slope(from, to, load)
-  lines.height_by_offset(line(from, to), temperature, load)
-  lines.height_by_offset(line(from, to).flipped(), load, temperature)
+  line_algebra.height_by_offset(line(from, to), temperature, load)
+  line_algebra.height_by_offset(line(from, to).flipped(), load, temperature)
 
   // A point is on the line exactly when it's on the flipped one.
-  lines.flipping_negates_offset(line(from, to), temperature, load)
+  line_algebra.flipping_negates_offset(line(from, to), temperature, load)
 }
 
 pub proof fn crossing_is_inside(from: Point, to: Point, load: Ratio) {
@@ -80,11 +80,11 @@ pub proof fn crossing_is_inside(from: Point, to: Point, load: Ratio) {
   claim crossing(from, to, load).is_below(to.temperature.value())
 
   ends_give_the_slope(from, to, load)
-  lines.height_is_valid(line(from, to).flipped(), load)
-  lines.height_by_offset(line(from, to).flipped(), load, from.temperature.value())
-  lines.height_by_offset(line(from, to).flipped(), load, to.temperature.value())
-  lines.offset_by_ends(line(from, to).flipped(), load, from.temperature.value())
-  lines.offset_by_ends(line(from, to).flipped(), load, to.temperature.value())
+  line_algebra.height_is_valid(line(from, to).flipped(), load)
+  line_algebra.height_by_offset(line(from, to).flipped(), load, from.temperature.value())
+  line_algebra.height_by_offset(line(from, to).flipped(), load, to.temperature.value())
+  line_algebra.offset_by_ends(line(from, to).flipped(), load, from.temperature.value())
+  line_algebra.offset_by_ends(line(from, to).flipped(), load, to.temperature.value())
 }
 
 // Any other segment has that cooling only at an end that matches it, or throughout if both do.
@@ -94,6 +94,6 @@ pub proof fn solutions_without_crossing(from: Point, to: Point, load: Ratio, tem
     == ((from.cooling.value().equals(load) or temperature.equals(to.temperature.value()))
       and (to.cooling.value().equals(load) or temperature.equals(from.temperature.value())))
 
-  lines.height_by_offset(line(from, to), temperature, load)
-  lines.offset_by_ends(line(from, to), temperature, load)
+  line_algebra.height_by_offset(line(from, to), temperature, load)
+  line_algebra.offset_by_ends(line(from, to), temperature, load)
 }
