@@ -1,10 +1,8 @@
 // Words the bands of load.
 import ./bands { Verdict }
 import ./curve { Curve }
-import ./fraction { Fraction }
+import ./figures { exact_load, rounded_measurement, temperature }
 import ./load_range { LoadRange }
-import ./numerals
-import ./report { show }
 import ./stretches { Stretch }
 import ./sweep { Band }
 
@@ -47,13 +45,13 @@ fn describe_band(curve: Curve, band: Band<Verdict>, blamed: [Stretch]) -> List<T
 // The ends aren't rounded, since that would put the loads next to them in the wrong band.
 fn describe_loads(loads: LoadRange) -> Text {
   match (loads.low, loads.high) {
-    (:below(low), :above(high)) if low.compare(high) is :equal => "load = {figure(low)} W"
-    (:below(low), :above(high)) => "{figure(low)} <= load <= {figure(high)} W"
-    (:below(low), :below(high)) => "{figure(low)} <= load < {figure(high)} W"
-    (:above(low), :above(high)) => "{figure(low)} < load <= {figure(high)} W"
-    (:above(low), :below(high)) => "{figure(low)} < load < {figure(high)} W"
-    (:bottom, :below(high)) => "load < {figure(high)} W"
-    (:above(low), :top) => "load > {figure(low)} W"
+    (:below(low), :above(high)) if low.compare(high) is :equal => "load = {exact_load(low)} W"
+    (:below(low), :above(high)) => "{exact_load(low)} <= load <= {exact_load(high)} W"
+    (:below(low), :below(high)) => "{exact_load(low)} <= load < {exact_load(high)} W"
+    (:above(low), :above(high)) => "{exact_load(low)} < load <= {exact_load(high)} W"
+    (:above(low), :below(high)) => "{exact_load(low)} < load < {exact_load(high)} W"
+    (:bottom, :below(high)) => "load < {exact_load(high)} W"
+    (:above(low), :top) => "load > {exact_load(low)} W"
     else => panic("a curve meets its lowest and highest cooling, and no load beyond them")
   }
 }
@@ -68,16 +66,8 @@ table describe_verdict(verdict: Verdict) -> Str {
 
 fn describe_stretch(curve: Curve, stretch: Stretch) -> Text {
   (from, to) = (curve.points[stretch.first], curve.points[stretch.last])
-  temperatures = "{show(from.temperature)} to {show(to.temperature)}"
-  cooling = "{figure(from.cooling.rounded())} to {figure(to.cooling.rounded())} W"
-  duty = "{figure(from.duty.rounded())} to {figure(to.duty.rounded())}"
+  temperatures = "{temperature(from.temperature)} to {temperature(to.temperature)}"
+  cooling = "{rounded_measurement(from.cooling)} to {rounded_measurement(to.cooling)} W"
+  duty = "{rounded_measurement(from.duty)} to {rounded_measurement(to.duty)}"
   "  {temperatures}: cooling falls from {cooling}, duty {duty}"
-}
-
-// Writes watts or a duty, without rounding.
-fn figure(number: Fraction) -> Text {
-  claim result == show(number)
-    or (numerals.meaning(result) is some(written) and written.equals(number.value()))
-
-  number.decimal() else show(number)
 }

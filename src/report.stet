@@ -1,8 +1,8 @@
 // Words the answer to one heat load.
 import ./curve { Curve }
 import ./equilibria { Equilibrium, Trend }
+import ./figures { exact_load_in_heading, temperature }
 import ./fraction { Fraction }
-import ./numerals
 
 // Returns a heading, and then a line for each equilibrium.
 pub fn answer(curve: Curve, load: Fraction) -> List<Text> {
@@ -11,11 +11,12 @@ pub fn answer(curve: Curve, load: Fraction) -> List<Text> {
   claim every i in 0..all.size { result[i + 1] == describe(all[i]) }
 
   // The heading counts the equilibria, and warns exactly when there are several.
+  spec written =
+    exact_load_in_heading(if all.is_empty() { rounded_if_harmless(curve, load) } else { load })
   claim result[0] == match all.size {
-    0 => "{show_load(rounded_if_harmless(curve, load))} W: no equilibrium, {why_none(curve, load)}"
-    1 => "{show_load(load)} W: 1 equilibrium"
-    else =>
-      "{show_load(load)} W: {all.size} equilibria, WARNING: the cabinet could hunt between them"
+    0 => "{written} W: no equilibrium, {why_none(curve, load)}"
+    1 => "{written} W: 1 equilibrium"
+    else => "{written} W: {all.size} equilibria, WARNING: the cabinet could hunt between them"
   }
 
   found = equilibria.find(curve, load)
@@ -27,7 +28,7 @@ pub fn answer(curve: Curve, load: Fraction) -> List<Text> {
 
   // An equilibrium's cooling is exactly the load, so it would be untrue of a rounded one.
   named = if found.is_empty() { rounded_if_harmless(curve, load) } else { load }
-  ["{show_load(named)} W: {summary}"] + found.map(describe)
+  ["{exact_load_in_heading(named)} W: {summary}"] + found.map(describe)
 }
 
 // Rounds a load that has no equilibrium, unless that would take it onto the curve or across it.
@@ -42,12 +43,6 @@ fn rounded_if_harmless(curve: Curve, load: Fraction) -> Fraction {
   if rounded.compare(load) is :equal { return load }
   side = curve.points[0].cooling.compare(load)
   if curve.points.all(point => point.cooling.compare(rounded) == side) { rounded } else { load }
-}
-
-fn show_load(load: Fraction) -> Text {
-  claim numerals.meaning(result) is some(written) and written.equals(load.value())
-
-  load.decimal() else "{load}"
 }
 
 // A curve that never meets the load is on one side of it throughout, so any point tells which.
@@ -68,24 +63,18 @@ fn why_none(curve: Curve, load: Fraction) -> Str {
 fn describe(equilibrium: Equilibrium) -> Text {
   // Each wording is spelled out, so that the claim doesn't rest on how the code picks a verdict.
   claim result == match equilibrium {
-    :point(temperature, :rises) => "  {show(temperature)}: stable, cooling rises"
-    :point(temperature, :falls) => "  {show(temperature)}: not stable, cooling falls"
-    :point(temperature, :peaks) => "  {show(temperature)}: not stable, cooling peaks"
-    :point(temperature, :dips) => "  {show(temperature)}: not stable, cooling dips"
-    :interval(low, high) => "  {show(low)} to {show(high)}: not stable, cooling is flat"
+    :point(at, :rises) => "  {temperature(at)}: stable, cooling rises"
+    :point(at, :falls) => "  {temperature(at)}: not stable, cooling falls"
+    :point(at, :peaks) => "  {temperature(at)}: not stable, cooling peaks"
+    :point(at, :dips) => "  {temperature(at)}: not stable, cooling dips"
+    :interval(low, high) =>
+      "  {temperature(low)} to {temperature(high)}: not stable, cooling is flat"
   }
 
   verdict = if equilibrium.is_stable() { "stable" } else { "not stable" }
   match equilibrium {
-    :point(temperature, trend) => "  {show(temperature)}: {verdict}, cooling {trend.name}"
-    :interval(low, high) => "  {show(low)} to {show(high)}: {verdict}, cooling is flat"
+    :point(at, trend) => "  {temperature(at)}: {verdict}, cooling {trend.name}"
+    :interval(low, high) =>
+      "  {temperature(low)} to {temperature(high)}: {verdict}, cooling is flat"
   }
-}
-
-pub fn show(number: Fraction) -> Text {
-  claim result
-    == if number.approximation() is some(rounded) { "{number} (~{rounded})" } else { "{number}" }
-
-  approximation = number.approximation() else return "{number}"
-  "{number} (~{approximation})"
 }
