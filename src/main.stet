@@ -70,42 +70,44 @@ const help = """
 const bands_usage =
   "type bands for all loads, or bands LOW HIGH with the lower load first, as in bands 150 350"
 
+// True if this is the curve that the latest edit left in use, or the first one if there's been
+// none.
+spec fn is_in_use(curve: Curve, first: Curve) -> Bool {
+  if Workbench.edit_curve called {
+    last Workbench.edit_curve(edited, _) returned _ and curve == edited.in_use.curve
+  } else {
+    curve == first
+  }
+}
+
 fn answer_lines(edit bench: Workbench, edit engineer: Dialog) {
-  // The load is the line that was just typed, and the curve is the one that the latest edit left.
+  spec first = (old bench).in_use.curve
+
+  // Each answer is for the curve in use, and for the line that was just typed.
   claim before answer_load(curve, typed, _) {
-    (last Dialog.read_line returned some(line) and typed == line.trim())
-      and if Workbench.edit_curve called {
-        last Workbench.edit_curve(edited, _) returned _ and curve == edited.in_use.curve
-      } else {
-        curve == (old bench).in_use.curve
-      }
+    is_in_use(curve, first) and last Dialog.read_line returned some(line) and typed == line.trim()
   }
 
-  // The same goes for the bands and their range.
-  claim before answer_bands(curve, typed, _) {
-    (last Dialog.read_line returned some(line) and typed == line.trim())
-      and if Workbench.edit_curve called {
-        last Workbench.edit_curve(edited, _) returned _ and curve == edited.in_use.curve
-      } else {
-        curve == (old bench).in_use.curve
-      }
+  claim before answer_bands(curve, ends, _) {
+    is_in_use(curve, first)
+      and last Dialog.read_line returned some(line)
+      and words_of(line.trim()) is ["bands", ..]
+      and ends == words_of(line.trim())[1..]
   }
 
   while engineer.read_line() is some(line) {
-    invariant if Workbench.edit_curve called {
-      last Workbench.edit_curve(edited, _) returned _ and bench.in_use == edited.in_use
-    } else {
-      bench.in_use == (old bench).in_use
-    }
+    invariant is_in_use(bench.in_use.curve, first)
 
     match line.trim() {
       "" => {}
       "edit" => bench.edit_curve(edit engineer)
       "help" => engineer.answer([help])
       "quit" => break
-      typed if words_of(typed) is ["bands", ..] =>
-        answer_bands(bench.in_use.curve, typed, edit engineer)
-      else => answer_load(bench.in_use.curve, line.trim(), edit engineer)
+      typed => match words_of(typed) {
+        words if words is ["bands", ..] =>
+          answer_bands(bench.in_use.curve, words[1..], edit engineer)
+        else => answer_load(bench.in_use.curve, typed, edit engineer)
+      }
     }
   }
 }
@@ -115,16 +117,16 @@ const spaces = ascii_set(" \t")
 // `Str.words` would also split at a lone CR or a form feed.
 fn words_of(typed: Str) -> List<Str> { typed.split_in(spaces).filter(word => not word.is_empty()) }
 
-fn answer_bands(curve: Curve, typed: Str, edit engineer: Dialog) {
+fn answer_bands(curve: Curve, ends: [Str], edit engineer: Dialog) {
   // A range gets its whole answer, and nothing else is printed but a complaint on the terminal.
   claim never uses Stdout except [Dialog.answer, Session.write_on_terminal]
-  claim if load_range.parse(words_of(typed)[1..]) is some(range) {
+  claim if load_range.parse(ends) is some(range) {
     io.printed() == band_report.answer(curve, range).flat_map(line => "{line}\n".bytes)
   } else {
     Console.print never called
   }
 
-  range = load_range.parse(words_of(typed)[1..]) else return engineer.complain(bands_usage)
+  range = load_range.parse(ends) else return engineer.complain(bands_usage)
   engineer.answer(band_report.answer(curve, range))
 }
 
@@ -160,13 +162,14 @@ fn run(path: Path, edit engineer: Dialog) -> u8 {
   if engineer.has_complained and not engineer.session.is_at_terminal() { 1 } else { 0 }
 }
 
+// This has to match what `cli.report` logs, which the library gives no way to ask for.
+// test/failures_at_terminal.sh checks that the two agree.
+fn as_cli_logs_it(e: cli.Error) -> LogLine { "fan-curve: {e} (see --help)" }
+
 fn main() -> u8 {
   var engineer = Dialog.new()
   options = cli.read<Options>("fan-curve") catch e {
-    if e.exit_code() != 0 {
-      engineer.session.copy_to_terminal("fan-curve: {e} (see --help)")
-    }
-
+    if e.exit_code() != 0 { engineer.session.copy_to_terminal(as_cli_logs_it(e)) }
     return cli.report(e)
   }
 

@@ -52,6 +52,7 @@ fail_in_each_way() {
   session true lost.curve ''
   was_told 2 'fan-curve: "lost.curve": no such file or folder'
 
+  # The program words this for the terminal, and its library for the log. They have to agree.
   session true '--fast fan.curve' ''
   was_told 2 'fan-curve: unknown option --fast (see --help)'
 }
