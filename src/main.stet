@@ -158,8 +158,9 @@ fn run(path: Path, edit engineer: Dialog) -> u8 {
   if engineer.session.is_at_terminal() { engineer.answer([help]) }
   answer_lines(edit bench, edit engineer)
 
-  // A mistake only decides the exit code if there was nobody to see it.
-  if engineer.has_complained and not engineer.session.is_at_terminal() { 1 } else { 0 }
+  // A mistake only decides the exit code if there was nobody to see it. This looks again, since a
+  // terminal may have hung up meanwhile.
+  if engineer.has_complained and session.detect() is :piped { 1 } else { 0 }
 }
 
 // This has to match what `cli.report` logs, which the library gives no way to ask for.
