@@ -28,7 +28,7 @@
 - `edit` opens the curve in use, and doesn't reread the file. The warning compares the edit with that curve too, and is shown once, even if the question has to be repeated.
 - A garbled line is reported before any other fault in an edit. A break in a comment comes before any fault in that line's numbers, and the first one is named.
 - When a garbled line is compared with the previous ones, its place, its ending and a byte-order mark at the start of the text don't count.
-- After a rejection, a terminal offers to reopen the rejected text, with U+FFFD for its bad bytes. If the file itself is rejected at the start and isn't mended, the program ends.
+- After any rejection, a terminal offers to reopen the rejected text, with U+FFFD for its bad bytes. If the file itself is rejected at the start and isn't mended, the program ends.
 - If the editor exits with an error, the previous curve stays, and the message says where any changes were left. A rejected edit that I was mending is kept, and I'm asked again whether to mend it.
 - An edit that I decline is dropped. Ctrl-C or the end of the input at a question means no.
 - Any answer may be typed ahead, even `overwrite`, which is read once its question is on the screen.
@@ -41,9 +41,7 @@
 - If the file was changed elsewhere, a pipe's `y` puts the curve in use, but the file is left alone, with a message and exit code 1.
 
 ### Terminals and pipes
-- A session is at a terminal if its standard input is one. A piped session's failures only go to standard error.
-- An output that's sent to a second terminal counts as shown, so questions and failures may appear there instead.
-- If the terminal can't be opened, as under `setsid` with both outputs redirected, questions and failures only go to standard error. The question about overwriting then counts as answered no, with a message.
+- A session is at a terminal if its standard input is one.
 - `load>` isn't a question, so it may go to the file that standard error goes to.
 - With the answers redirected, `load>` and a complaint wait until the latest answer has had 0.1 s to reach the screen, and the editor until it has had 0.5 s. A line that's typed before then gets no `load>`.
 - Ctrl-C at `load>` drops the line. But on a dumb terminal, or if both outputs are redirected, it ends the program, there and at a question, and the edit isn't saved.

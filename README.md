@@ -1,28 +1,49 @@
 # Fan Curve Equilibrium Workbench
 
-Finds every temperature at which a cabinet can settle for a given heat load, as an exact fraction. It says whether each is stable, and flags a load that has several.
+This program is for a thermal engineer who is tuning a cabinet's fan curve. You give it the cooling that you measured at several temperatures, and then a heat load. It finds every temperature at which the cabinet can settle, as an exact fraction, and says whether each is stable. If there are several, it warns you that the cabinet could hunt between them.
 
-## Running it
+## Finding where a load settles
+
+Build the program, and pipe two heat loads into it, in watts:
 
     stet build -o out/fan-curve
-    out/fan-curve stalling.curve
+    printf '110\n160\n' | out/fan-curve stalling.curve
 
-A curve file has a point on each line: a temperature, the fan duty, and the cooling in watts. Temperatures must strictly increase. A number can be written as `40`, `-2.5` or `130/3`, and `#` starts a comment. Lines may end in LF, CR LF or a lone CR, in any mix, and a saved curve keeps the endings that the editor gave it. [stalling.curve](stalling.curve) is an example.
+It answers:
 
-A curve is rejected if a comment holds U+2028, U+2029, U+0085, U+000B or U+000C, even at its end. Some editors show those as line breaks, so a point after one would look like part of the curve. The message gives the line and the character.
-
-The curve opens in the editor that `VISUAL` or `EDITOR` names. If you change it, you're asked whether to replace the curve, which also saves it to the file. Then type heat loads in watts, and use the up arrow for earlier ones:
-
-    load> 110
     110 W: 3 equilibria, WARNING: the cabinet could hunt between them
       95/3 (~31.67): stable, cooling rises
       125/3 (~41.67): not stable, cooling falls
       275/6 (~45.83): stable, cooling rises
-    load> 160
     160 W: 1 equilibrium
       50 to 60: not stable, cooling is flat
 
-Type `bands` to judge all loads at once. Each band is as wide as it can be. Under one that could hunt are the stretches of falling cooling that its loads meet, with the temperature, cooling and duty at their ends:
+An equilibrium is a temperature at which the cooling equals the load, and it's stable if cooling rises with temperature there. Between two measured points, cooling follows a straight line.
+
+To work at a terminal, leave out the pipe:
+
+    out/fan-curve stalling.curve
+
+The curve first opens in the editor that `VISUAL` or `EDITOR` names. Close it, and then type one load on each line at `load>`. The up arrow brings back earlier lines, `help` lists the commands, and `quit` or Ctrl-D leaves.
+
+## Writing a curve
+
+A curve file has a point on each line: a temperature, the fan duty, and the cooling in watts. This is [stalling.curve](stalling.curve):
+
+    # A cabinet whose fan stalls between 35 and 45 degrees.
+    # temperature  duty  cooling in watts
+    20             20    40
+    35             40    130
+    45             60    100
+    50             70    160
+    60             80    160
+    70             100   300
+
+A curve needs at least two points, and its temperatures must strictly increase. A number can be written as `40`, `-2.5` or `130/3`, and so can a load. `#` starts a comment. Lines may end in LF, CR LF or a lone CR, in any mix.
+
+## Judging all loads at once
+
+Type `bands` to divide all loads into bands that share a verdict. Each band is as wide as it can be. Under one that could hunt are the stretches of falling cooling that its loads meet, with the temperature, cooling and duty at their ends:
 
     load> bands
     load < 40 W: no equilibrium, cooling is above the load
@@ -36,26 +57,26 @@ Type `bands` to judge all loads at once. Each band is as wide as it can be. Unde
 
 `bands 150 350` covers only the loads from 150 to 350 W, both included. The two numbers are written like loads, and the first can't be above the second.
 
-Type `edit` to change the curve again, `help` for a reminder, and `quit` or Ctrl-D to leave. Loads can also be piped in, and then the editor isn't opened first:
+## Changing the curve
 
-    printf '110\n160\n' | out/fan-curve stalling.curve
+Type `edit` to open the curve in your editor again. If you change it, you're asked whether to replace the curve, and a yes also saves it to the file, with the line endings that the editor gave it. If the edit isn't a valid curve, you're told why, and the previous curve stays in use.
 
-If the file was changed elsewhere while you worked, the question says so. At a terminal, only the word `overwrite` is a yes to it, in capitals or not, so that a `y` that you typed ahead can't erase a colleague's change.
-
-At a terminal, you see every question and every failure wherever the outputs go. Failures also go to standard error, so with `2>&1 | tee log` you see them twice.
-
-**There's no history when the answers are redirected,** as by `> log` or `| tee log`. The terminal then reads your lines itself, so that answers reach the screen whole, though `load>` may come before one that's slow to arrive. Use `tee -i`, since Ctrl-C at `load>` would otherwise stop `tee`, and the next answer would end the session. A line of 4,095 bytes or more is refused, as the terminal may have cut it short.
-
-If an edit would let the cabinet hunt at loads where the curve in use doesn't, you're shown those loads just before the question, and may still say yes or no. Changing `45 60 100` to `45 60 90.5` in the example gives:
+If an edit would let the cabinet hunt at loads where the curve in use doesn't, you're shown those loads just before the question, and may still say yes or no. In the example, lowering the cooling at 45 degrees from 100 to 90.5 gives:
 
     WARNING: this edit lets the cabinet hunt at new loads
       90.5 <= load < 100 W
 
-When you mend the file at the start, every load that hunts is new. In a pipe, the warning goes to standard error. Neither it nor a band that could hunt changes the exit code.
+If the file isn't a valid curve at the start, a terminal offers to mend it, and every load that hunts is then new. Neither this warning nor a band that could hunt changes the exit code.
 
-**Careful with `edit` in a pipe.** The editor shares the pipe's input, so it can use up the loads that follow. They then get no answer, and if the editor exits with 0, nothing says so.
+If the file was changed elsewhere while you worked, the question says so. At a terminal, only the word `overwrite` is a yes to it, in capitals or not, so that a `y` that you typed ahead can't erase a colleague's change.
 
-Have your editor save in UTF-8. A bad byte can't be told from a U+FFFD that you typed, so there's one rule for both: an edit is rejected if one of its lines holds either, and the curve in use has no such line, character for character. When you mend the file at the start, the edit is compared with the file's text. A file that already holds U+FFFD still opens, and you can edit its other lines.
+## Keeping a log
+
+To keep the answers while you read them, run:
+
+    out/fan-curve stalling.curve | tee -i log
+
+At a terminal, you see every question, warning and failure wherever the outputs go. Failures also go to standard error, so with `2>&1 | tee -i log` you see them twice. When the loads are piped in, warnings and failures only go to standard error.
 
 ## How figures are written
 
@@ -64,7 +85,7 @@ A temperature is an exact fraction, with its value to two places after it unless
 Watts and duty are plain decimals, such as `228.4`, `0.25` and `-0.5`, with no trailing zeros or exponent, and no sign on zero. The value decides, so `97.50` and `195/2` both give `97.5`. If the decimal never ends, the figure stays a fraction: `220/3` in an answer's heading, and `220/3 (~73.33)` elsewhere.
 
 A falling stretch's cooling and duty are rounded to the nearest hundredth, and to the even one if it's halfway, so 40.125 is `40.12` and 99.999 is `100`. But a load keeps all of its places where rounding could mislead you about it:
-- **The ends of a band, or of a warning's range,** are never rounded. A rounded end would put the loads next to it in the wrong band.
+- **The ends of a band, or of a warning's range,** are never rounded, including those that you type after `bands`. A rounded end would put the loads next to it in the wrong band.
 - **The load that heads an answer** isn't rounded if it has an equilibrium, since the temperatures are for exactly that load. One that has none is rounded, unless that would take it onto the curve or across it.
 
 If the example's peak of 130 W were 130.1261234 W, you'd see:
@@ -74,13 +95,38 @@ If the example's peak of 130 W were 130.1261234 W, you'd see:
 
 Nothing is rounded in working out an answer, or in your curve's file.
 
+## Limits
+
+**The editor**
+- The editor must wait until you close it. One that returns at once has its work ignored, so give it its flag to wait, as in `VISUAL='code --wait'`.
+- After `edit` in a pipe, the editor shares the pipe's input, so it can use up the loads that follow. They then get no answer, and if the editor exits with 0, nothing says so.
+- Have your editor save in UTF-8. A bad byte can't be told from a U+FFFD that you typed, so a line with either counts as garbled. An edit is rejected if it has a garbled line that the curve in use doesn't have, character for character. When you mend the file at the start, the edit is compared with the file's text. A file that already holds U+FFFD still opens, and you can edit its other lines.
+
+**The file**
+- A failed save is reported once, when it happens. `quit` doesn't mention a curve that couldn't be saved.
+- After a change elsewhere, only one of the two versions is kept. `overwrite` drops the other change, and a no drops yours.
+- A change that another program makes in the instant of a save can be missed.
+- A save parts hard links, so the file's other names keep the old curve. It can also change the file's owner and group.
+- A file that's cut short inside its last number still opens, with the digits that are left.
+- A curve is rejected if a comment holds U+2028, U+2029, U+0085, U+000B or U+000C, even at its end. Some editors show those five characters as line breaks, so a point after one would look like part of the curve. The message gives the line and the character.
+
+**The terminal**
+- The line editor at `load>` drops a typed Tab, so put spaces between the words of `bands`.
+- There's no line editor, and so no history, on a dumb terminal or when the answers are redirected.
+- Without the line editor, the terminal cuts a typed line of over 4,095 bytes short. If only the answers are redirected, as by `> log` or `| tee -i log`, a line of 4,095 bytes or more is refused. Otherwise the shortened line is answered, as it is on a dumb terminal with nothing redirected, or with `> log 2>&1`. Pipe such a load in.
+- Use `tee -i`. Ctrl-C at `load>` stops a plain `tee`, and the next answer then ends the session.
+- If a program that reads the answers holds one back for over 0.1 s, `load>` or a complaint can come before it, or land inside a line. After 0.5 s, an `edit` that you typed ahead can scramble it.
+- An output that's sent to a second terminal counts as shown, so questions and failures may appear there instead.
+- If the terminal can't be opened, as under `setsid` with both outputs redirected, questions and failures only go to standard error. The question about overwriting then counts as answered no, with a message.
+- A panic's message only goes to standard error.
+
 ## What's proved
 
-These hold for any curve and load, with numbers of any size. They rely on the claims of Stet's libraries, and say nothing of a run that panics or runs out of memory.
+Stet's prover has checked that these statements hold for any curve and load, with numbers of any size. They rely on the claims of Stet's libraries, and say nothing of a run that panics or runs out of memory.
 
 **Reading**
 - A number is read as exactly the value that's written, and any other word is refused.
-- A text is read as a curve exactly when it lists two or more points, each as three numbers, their temperatures strictly increase, and no comment holds one of those five characters. The curve then has just those points, in that order.
+- A text is read as a curve exactly when it lists two or more points, each as three numbers, their temperatures strictly increase, and no comment holds one of the five characters that are listed under Limits. The curve then has just those points, in that order.
 - That holds however its lines end: no point or comment runs on past a CR or an LF.
 
 **Finding the equilibria**
@@ -110,7 +156,7 @@ These hold for any curve and load, with numbers of any size. They rely on the cl
 For both the bands and the warning, what's proved is the ranges and verdicts that are worked out. That the printed lines show each of them, with the right figures, is only tested. Both rely on a sort whose order is checked on every call, and the program panics if it's wrong.
 
 **Replacing the curve**
-- The curve in use always has strictly increasing temperatures, and none of the five characters in a comment. It's the one that the file held at the start, or else the latest edit that you accepted, including one that mends the file at the start.
+- The curve in use always has strictly increasing temperatures, and none of those five characters in a comment. It's the one that the file held at the start, or else the latest edit that you accepted, including one that mends the file at the start.
 - The editor starts from the curve in use, and the curve that you're asked about is one that it saved.
 - An edit is never used or saved if it has a new line with U+FFFD in it. A line is new if it isn't in the curve in use, or in the file when you mend it at the start. An edit is only rejected for that, or for not being a curve.
 - A curve is only accepted, and the file only written, after a yes to the question about replacing it. What's written is that curve's text, and a yes leads to a try at saving it, with the one exception below.
@@ -121,20 +167,45 @@ That you're asked about every edit that changes the curve and isn't rejected, an
 
 ## What's only tested
 
-- That each line arrives as you typed or piped it, which lines are commands, and that every other line that isn't blank is taken as a load.
-- How a `bands` line is split into words, and the line for each band, stretch and range of a warning: its figures, its verdict, and the `<`, `<=` or `=` at its ends.
-- Which figures are written as decimals and which are rounded, including that the ends of a band or a warning's range aren't. Also that a decimal has no trailing zeros or signed zero.
-- Which falling stretches are listed under a band, and that the warning's ranges are lowest first and as wide as they can be.
-- That the warning appears on your terminal wherever the output goes, and on standard error in a pipe.
-- The keys at a terminal, including that y and n mean yes and no there, and history and pasting.
-- That each bad byte from the editor arrives as U+FFFD, and that its line endings arrive unchanged.
-- That your latest rejected edit is kept until you decline to mend it.
-- That you're asked about each valid edit, and that the editor appears on your terminal, even if the answers go to a file.
-- That questions and failures appear on your terminal, dumb or not, wherever the outputs go. A panic's message only goes to standard error.
-- That answers reach the screen whole through `tee`. If a reader holds one back for over 0.1 s, `load>` or a complaint can land inside a line. After 0.5 s, an `edit` that you typed ahead can scramble it.
-- That fractions are in lowest terms, the rounded values after `~`, and whether cooling "falls", "peaks" or "dips" at a point that isn't stable.
-- The other messages, the line numbers in a rejection (where CR LF counts once), the character that it names, and the exit codes.
-- That a change made elsewhere is seen. One that another program makes in the instant of a save can be missed.
-- That a save reaches the file that you named, with the right mode, and that it keeps one whole curve through a crash, a failing disk or a second engineer's save.
+The tests check the following on examples and generated inputs, and no proof covers them.
+
+**Reading**
+- Each line arrives as you typed or piped it. Commands are recognized, and every other line that isn't blank is taken as a load.
+- A `bands` line is split into words at spaces and tabs.
+- The keys work at a terminal, including y and n for yes and no, history and pasting.
+- A rejection names the right line, where CR LF counts once, and the right character.
+
+**Printing**
+- The line for each band, stretch and range of a warning has the right figures, the right verdict, and the right `<`, `<=` or `=` at its ends.
+- The right falling stretches are listed under a band, and the warning's ranges are lowest first and as wide as they can be.
+- Each figure is a decimal, or is rounded, just where this page says so. In particular, the ends of a band or a warning's range aren't rounded. A decimal has no trailing zeros or signed zero.
+- Fractions are in lowest terms, and the values after `~` are rightly rounded.
+- At a point that isn't stable, cooling is rightly said to fall, peak or dip.
+- The other messages and the exit codes are right.
+
+**Editing and saving**
+- Each bad byte from the editor arrives as U+FFFD, and its line endings arrive unchanged.
+- You're asked about each valid edit that changes the curve, and your latest rejected edit is kept until you decline to mend it.
+- A change that was made elsewhere is seen.
+- A save reaches the file that you named, with the right mode. The file keeps one whole curve through a crash, a failing disk or a second engineer's save.
+
+**The terminal**
+- The editor, questions, warnings and failures appear on your terminal, dumb or not, wherever the outputs go. In a pipe, the warning goes to standard error.
+- Answers reach the screen whole through `tee`.
 
 The equilibria are also compared with a model that walks along small curves, and whole sessions with a model of the curve in use and its file. The bands, their stretches and the warning are compared with models that try one load at a time, and decimals with long division. The built program is run on 200,000 segments, on an edit of as many lines, on the bands and the warning for 200,000 points, and on a load of 20,000 digits.
+
+## Working on the program
+
+`stet prove --thorough` proves the claims, and `stet test --thorough --scripts` runs the tests. [NOTES.md](NOTES.md) has the rules that must always hold, and the smaller ones that this page leaves out.
+
+| To change | Start in src/ at |
+|-|-|
+| The commands and exit codes | main.stet |
+| How a curve or a number is read | curve.stet, text_lines.stet and fraction.stet |
+| How equilibria and bands are found | equilibria.stet, bands.stet and stretches.stet |
+| How answers are worded | report.stet, band_report.stet and figures.stet |
+| Editing and saving | workbench.stet, which calls editor.stet, version.stet and replacement.stet |
+| Terminals and pipes | session.stet, which lists the kinds of session, and dialog.stet |
+
+A module's tests are beside it. Those in src/scenes/ run the whole program on a simulated machine, with a file for each subject, and the scripts in test/ run the built program.
