@@ -376,12 +376,16 @@ proof fn lone_one_is_stable(
     == every i in 0..curve.points.size { not meets_without_rise(curve, load, i) }
 
   prove are_sides(curve, load, sides) and is_meeting(sides, meetings[0])
+
+  // A segment meets the load without rising if it starts at or above it, and ends at or below it.
   prove every i in 0..sides.size {
     meets_without_rise(curve, load, i)
       == (i + 1 < sides.size and sides[i] is not :less and sides[i + 1] is not :greater)
   }
 
   (first, last) = (meetings[0].first(), meetings[0].last())
+
+  // Any such segment touches the one meeting.
   prove every i in 0..sides.size {
     if meets_without_rise(curve, load, i) { first - 1 <= i <= last }
   }
